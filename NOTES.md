@@ -1,0 +1,23 @@
+# Notes
+
+## Open questions about the spec
+- **Which placement rules?** The spec names only first fit. There are first fit, best fit and worst
+  fit. Next fit is left out, since its roving pointer is state that a layout doesn't hold.
+- **When is the budget "reached"?** The budget is taken to be the most states that a search may
+  hold. A closed set of exactly that many is safe, and a search that needs one more is undecided.
+- **How separate is the checker?** It's a subcommand of the same program. It shares the types of a
+  problem and a certificate with the search, but not its packing, its moves or its placement code.
+
+## Rules that must always hold
+1. A size is called safe only when the empty heap is among the listed states, every legal move
+   from a listed state leads to a listed state, and none fails.
+2. A counterexample never goes over the live-byte ceiling, and replays in a real region, where its
+   last request finds no room.
+3. No failing sequence is shorter than the one that's printed.
+4. A search that reaches its state budget is reported as undecided, and never as safe or unsafe.
+5. A size is called the smallest safe one only when every smaller size has a counterexample.
+6. The checker rejects a certificate that's wrong or cut short, whoever wrote it.
+
+## Other rules
+- A heap that's larger than a safe one isn't assumed to be safe. Each size is decided by itself.
+- A request for a size above the ceiling is never legal, so such a size changes nothing.
