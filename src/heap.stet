@@ -1,0 +1,209 @@
+// What a move does to a heap, a byte at a time. This is the checker's account of the rules, so it's
+// written to be read and proved. The search has its own.
+import ./problem { ByteCount, Move, Policy, Problem, Region }
+
+// Bit i of `used` says that byte i is in a block, and bit i of `starts` that it's a block's first.
+pub data Heap { used: u64, starts: u64 }
+
+pub const empty = Heap { used: 0, starts: 0 }
+
+pub type Outcome =
+  | illegal  // the program isn't allowed to make this move
+  | no_room  // the request is legal, and the policy can't serve it
+  | done(Heap)
+
+pub fn Heap.after(self, move: Move, problem: Problem, region: Region) -> Outcome {
+  match move {
+    :allocate(size) => @allocate(size, problem, region)
+    :free(address) => @free(address)
+  }
+}
+
+fn Heap.allocate(self, size: ByteCount, problem: Problem, region: Region) -> Outcome {
+  claim (result is :illegal)
+    == not (problem.sizes.has(size) and @live_bytes() + size <= problem.ceiling)
+  claim if result is :no_room { not has_room(self, size, region) }
+  claim if result is :done(next) {
+    @place(size, problem.policy, region) is some(start)
+      and adds_block(self, next, start, start + size)
+  }
+
+  if not problem.sizes.has(size) or size > problem.ceiling - @live_bytes() { return :illegal }
+  start = @place(size, problem.policy, region) else return :no_room
+  :done(Heap { used: @used | span(start, start + size), starts: @starts | span(start, start + 1) })
+}
+
+fn Heap.free(self, address: Int) -> Outcome {
+  claim (result is :done(_)) == @is_start(address)
+  claim result is not :no_room
+  claim if result is :done(next) {
+    any end in 0..=64 {
+      is_block(self, address, end) and removes_block(self, next, address, end)
+    }
+  }
+
+  if not @is_start(address) { return :illegal }
+  var end = address + 1
+  while @is_used(end) and not @is_start(end) { end += 1 }
+  :done(Heap { used: @used & ~span(address, end), starts: @starts & ~span(address, end) })
+}
+
+// Returns the address at which the policy puts a block, or none if no gap is large enough.
+pub fn Heap.place(self, size: ByteCount, policy: Policy, region: Region) -> Int? {
+  // Whatever the policy, a request is refused only if it fits nowhere, and a block never overlaps
+  // another or leaves the region.
+  claim if result is none { not has_room(self, size, region) }
+  claim if result is some(start) { is_vacant(self, start, start + size, region) }
+
+  claim if result is some(start) {
+    any end in 0..=region { is_choice(self, size, policy, region, start, end) }
+  }
+
+  var chosen: Int? = none, chosen_size = 0, start = 0
+  for end in 0..region + 1 {
+    invariant 0 <= start <= end and (start == 0 or start > region or @is_used(start - 1))
+    invariant if end > region { start == end }
+    invariant every address in start..end { not @is_used(address) }
+    invariant if chosen is none {
+      every from in 0..start - size { not is_vacant(self, from, from + size, region) }
+    }
+
+    invariant if chosen is some(from) {
+      is_gap(self, from, from + chosen_size, region)
+        and chosen_size >= size
+        and from < start
+        and leads(self, size, policy, region, from, from + chosen_size, start)
+    }
+
+    if end < region and not @is_used(end) { continue }
+    gap_size = end - start
+    if gap_size >= size and (chosen is none or prefers(policy, gap_size, chosen_size)) {
+      chosen = start
+      chosen_size = gap_size
+    }
+
+    start = end + 1
+  }
+
+  chosen
+}
+
+// Says whether a policy passes over a gap of one size for a later gap of another.
+table prefers(policy: Policy, later: Int, earlier: Int) -> Bool {
+  :first_fit | _ | _ => false
+  :best_fit  | _ | _ => later < earlier
+  :worst_fit | _ | _ => later > earlier
+}
+
+pub fn Heap.live_bytes(self) -> Int { @used.count_ones() }
+pub fn Heap.is_used(self, address: Int) -> Bool { has(@used, address) }
+pub fn Heap.is_start(self, address: Int) -> Bool { has(@starts, address) }
+
+fn has(bits: u64, index: Int) -> Bool { 0 <= index < 64 and (bits >> index) & 1 == 1 }
+
+// The bits from `start` up to `end`.
+fn span(start: Int, end: Int) -> u64 {
+  require 0 <= start < end <= 64
+  claim every i in 0..64 { has(result, i) == (start <= i < end) } by bits
+
+  (u64.max_value() >> (64 - (end - start))) << start
+}
+
+// Draws a character for each byte: # for the first of a block, = for the rest, and . if it's free.
+pub fn Heap.draw(self, region: Region, edit out: List<u8>) {
+  for address in 0..region {
+    out.push(if @is_start(address) { '#' } else if @is_used(address) { '=' } else { '.' })
+  }
+}
+
+// Returns none unless the picture is one that `draw` could have made of a heap's blocks.
+pub fn Heap.from_picture(picture: [u8], region: Region) -> Heap? {
+  if picture.size != region { return none }
+  var heap = empty
+  for address, symbol in picture {
+    if not (symbol is '#' | '=' | '.') { return none }
+    heap.used |= u64(symbol != '.') << address
+    heap.starts |= u64(symbol == '#') << address
+  }
+
+  // Each = has to continue a block.
+  if heap.used & ~heap.starts & ~(heap.used << 1) == 0 { heap } else { none }
+}
+
+// The rest of this file defines the words that the claims use.
+
+spec fn is_vacant(heap: Heap, start: Int, end: Int, region: Int) -> Bool {
+  0 <= start <= end <= region and every address in start..end { not heap.is_used(address) }
+}
+
+spec fn has_room(heap: Heap, size: Int, region: Int) -> Bool {
+  any start in 0..region { is_vacant(heap, start, start + size, region) }
+}
+
+spec fn is_gap(heap: Heap, start: Int, end: Int, region: Int) -> Bool {
+  is_vacant(heap, start, end, region)
+    and (start == 0 or heap.is_used(start - 1))
+    and (end == region or heap.is_used(end))
+}
+
+// The gap from `start` to `end` is large enough, and the policy has it ahead of any other that is.
+spec fn is_choice(
+  heap: Heap,
+  size: Int,
+  policy: Policy,
+  region: Int,
+  start: Int,
+  end: Int,
+) -> Bool {
+  is_gap(heap, start, end, region)
+    and end - start >= size
+    and leads(heap, size, policy, region, start, end, region + 1)
+}
+
+// The policy has this gap ahead of every large enough gap that ends before `limit`.
+spec fn leads(
+  heap: Heap,
+  size: Int,
+  policy: Policy,
+  region: Int,
+  start: Int,
+  end: Int,
+  limit: Int,
+) -> Bool {
+  every other_start in 0..region {
+    every other_end in other_start + size..limit {
+      if is_gap(heap, other_start, other_end, region) {
+        rank(policy, start, end) <= rank(policy, other_start, other_end)
+      }
+    }
+  }
+}
+
+spec fn rank(policy: Policy, start: Int, end: Int) -> (Int, Int) {
+  match policy {
+    :first_fit => (0, start)
+    :best_fit => (end - start, start)
+    :worst_fit => (start - end, start)
+  }
+}
+
+spec fn is_block(heap: Heap, start: Int, end: Int) -> Bool {
+  start < end
+    and heap.is_start(start)
+    and every address in start + 1..end { heap.is_used(address) and not heap.is_start(address) }
+    and (heap.is_start(end) or not heap.is_used(end))
+}
+
+spec fn adds_block(before: Heap, after: Heap, start: Int, end: Int) -> Bool {
+  every address in 0..64 {
+    after.is_used(address) == (before.is_used(address) or start <= address < end)
+      and after.is_start(address) == (before.is_start(address) or address == start)
+  }
+}
+
+spec fn removes_block(before: Heap, after: Heap, start: Int, end: Int) -> Bool {
+  every address in 0..64 {
+    after.is_used(address) == (before.is_used(address) and not start <= address < end)
+      and after.is_start(address) == (before.is_start(address) and address != start)
+  }
+}

@@ -1,0 +1,21 @@
+// The question that's asked. The search and the checker share these types, and none of their logic.
+
+// The size of a region. A layout has to fit in a 64-bit word, with a bit to spare.
+pub const max_region = 63
+pub type Region = Int where 1 <= it <= max_region
+
+pub type ByteCount = Int where it >= 1
+
+// A gap is a run of free bytes that can't be extended. A policy chooses among the gaps that are
+// large enough, and the block goes at the start of that gap. The lowest address wins a tie.
+pub type Policy =
+  | first_fit  // the lowest gap
+  | best_fit   // the smallest gap
+  | worst_fit  // the largest gap
+
+// A program may ask for any of the sizes, as long as its live bytes stay within the ceiling. It may
+// free any of its blocks at any time.
+pub data Problem { sizes: List<ByteCount>, ceiling: ByteCount, policy: Policy }
+
+// A block is freed by the address of its first byte.
+pub type Move = allocate(size: ByteCount) | free(address: Int)
