@@ -13,6 +13,9 @@ pub type Outcome =
   | done(Heap)
 
 pub fn Heap.after(self, move: Move, problem: Problem, region: Region) -> Outcome {
+  claim never panics
+  claim terminates
+
   match move {
     :allocate(size) => @allocate(size, problem, region)
     :free(address) => @free(address)
@@ -44,7 +47,12 @@ fn Heap.free(self, address: Int) -> Outcome {
 
   if not @is_start(address) { return :illegal }
   var end = address + 1
-  while @is_used(end) and not @is_start(end) { end += 1 }
+  while @is_used(end) and not @is_start(end) {
+    decreases 64 - end
+
+    end += 1
+  }
+
   :done(Heap { used: @used & ~span(address, end), starts: @starts & ~span(address, end) })
 }
 

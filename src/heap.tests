@@ -1,7 +1,4 @@
-fn heap_of(picture: Str) -> Heap {
-  region = Region.of(picture.size) else panic("the picture has a region's size")
-  Heap.from_picture(picture, region) else panic("the picture is of a heap")
-}
+import ./pictures { heap_of }
 
 fn outcome(
   picture: Str,
