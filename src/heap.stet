@@ -26,6 +26,7 @@ fn Heap.allocate(self, size: ByteCount, problem: Problem, region: Region) -> Out
   claim (result is :illegal)
     == not (problem.sizes.has(size) and @live_bytes() + size <= problem.ceiling)
   claim if result is :no_room { not has_room(self, size, region) }
+  claim if result is :done(next) { next.live_bytes() == @live_bytes() + size }
   claim if result is :done(next) {
     @place(size, problem.policy, region) is some(start)
       and adds_block(self, next, start, start + size)
@@ -33,12 +34,14 @@ fn Heap.allocate(self, size: ByteCount, problem: Problem, region: Region) -> Out
 
   if not problem.sizes.has(size) or size > problem.ceiling - @live_bytes() { return :illegal }
   start = @place(size, problem.policy, region) else return :no_room
+  proof fills_vacant_bytes(@used, start, start + size)
   :done(Heap { used: @used | span(start, start + size), starts: @starts | span(start, start + 1) })
 }
 
 fn Heap.free(self, address: Int) -> Outcome {
   claim (result is :done(_)) == @is_start(address)
   claim result is not :no_room
+  claim if result is :done(next) { next.live_bytes() <= @live_bytes() }
   claim if result is :done(next) {
     any end in 0..=64 {
       is_block(self, address, end) and removes_block(self, next, address, end)
@@ -53,6 +56,7 @@ fn Heap.free(self, address: Int) -> Outcome {
     end += 1
   }
 
+  proof clears_bits(@used, span(address, end))
   :done(Heap { used: @used & ~span(address, end), starts: @starts & ~span(address, end) })
 }
 
@@ -138,7 +142,7 @@ pub fn Heap.from_picture(picture: [u8], region: Region) -> Heap? {
   if heap.used & ~heap.starts & ~(heap.used << 1) == 0 { heap } else { none }
 }
 
-// The rest of this file defines the words that the claims use.
+// The rest of this file has the words that the claims use, and their lemmas.
 
 spec fn is_vacant(heap: Heap, start: Int, end: Int, region: Int) -> Bool {
   0 <= start <= end <= region and every address in start..end { not heap.is_used(address) }
@@ -214,4 +218,32 @@ spec fn removes_block(before: Heap, after: Heap, start: Int, end: Int) -> Bool {
     after.is_used(address) == (before.is_used(address) and not start <= address < end)
       and after.is_start(address) == (before.is_start(address) and address != start)
   }
+}
+
+proof fn fills_vacant_bytes(used: u64, start: Int, end: Int) {
+  require 0 <= start < end <= 64, every address in start..end { not has(used, address) }
+  claim (used | span(start, end)).count_ones() == used.count_ones() + end - start
+  decreases end - start
+
+  if end - start > 1 {
+    fills_vacant_bytes(used, start, end - 1)
+    extends_span(used, start, end)
+    sets_bit(used | span(start, end - 1), end - 1)
+  } else {
+    sets_bit(used, start)
+  }
+}
+
+proof fn extends_span(used: u64, start: Int, end: Int) {
+  require 0 <= start, start + 1 < end <= 64
+  claim (used | span(start, end)) == (used | span(start, end - 1) | span(end - 1, end)) by bits
+}
+
+proof fn sets_bit(bits: u64, index: Int) {
+  require 0 <= index < 64, not has(bits, index)
+  claim (bits | span(index, index + 1)).count_ones() == bits.count_ones() + 1 by bits
+}
+
+proof fn clears_bits(bits: u64, mask: u64) {
+  claim (bits & ~mask).count_ones() <= bits.count_ones() by bits
 }
