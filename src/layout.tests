@@ -1,0 +1,80 @@
+import random
+import ./pictures { heap_of }
+
+test "a block takes one bit more than its size" {
+  expect unpack(0b0_1001_0_11) == heap_of("#.#==.")
+  expect unpack(empty) == heap.empty
+}
+
+test "a region fits if its bytes and its blocks come to at most 64" {
+  ones = Problem { sizes: [1, 8], ceiling: 20, policy: :first_fit }
+  expect fits_in_word(ones, 44) and not fits_in_word(ones, 45)
+  expect fits_in_word(Problem { ..ones, ceiling: 999 }, 32)
+  expect not fits_in_word(Problem { ..ones, ceiling: 999 }, 33)
+  expect fits_in_word(Problem { ..ones, sizes: [20] }, 63)
+}
+
+fn successors(rules: Rules, layout: Layout) -> List<Layout> {
+  var found = List<Layout>()
+  rules.each_successor(layout, next => found.push(next))
+  found
+}
+
+// Compares every move from a layout with the checker's rules, and returns the successors.
+fn compare_moves(problem: Problem, region: Region, layout: Layout) -> List<Layout> {
+  rules = Rules.new(problem, region)
+  state = unpack(layout)
+  failing = problem.sizes.filter(size => state.after(:allocate(size), problem, region) is :no_room)
+  expect rules.failing_request(layout) == failing.max()
+  if not failing.is_empty() { return [] }
+
+  moves = List.filled_by(region, address => Move.free(address))
+    + rules.sizes.map(size => Move.allocate(size))
+  legal = moves.filter(move => state.after(move, problem, region) is not :illegal)
+  found = successors(rules, layout)
+  expect found.map(next => move_between(layout, next)) == legal
+  for index, move in legal {
+    expect state.after(move, problem, region) == :done(unpack(found[index]))
+  }
+
+  found
+}
+
+type SmallSize = Int where 1 <= it <= 12
+
+test "a random walk agrees with the checker's rules" (
+  sizes: [SmallSize; 3],
+  ceiling: Region,
+  policy: Policy,
+  seed: u64,
+) {
+  problem = Problem { sizes: sizes[..].map(size => ByteCount(size)), ceiling, policy }
+  var rng = random.new(seed), layout = empty
+  var region: Region = 1 + rng.below(63)
+  while not fits_in_word(problem, region) { region -= 1 }
+  for _ in 0..60 {
+    found = compare_moves(problem, region, layout)
+    if found.is_empty() { break }
+
+    // The last successor allocates, if any does, so leaning that way fills the heap.
+    layout = found[if rng.below(3) == 0 { found.size - 1 } else { rng.below(found.size) }]
+  }
+}
+
+test "the word's last bit can be used" {
+  (size, region) = each((1, 32), (7, 56), (63, 63))
+  problem = Problem { sizes: [size], ceiling: region, policy: each(Policy.all) }
+  var layout = empty
+  for _ in 0..region / size {
+    layout = compare_moves(problem, region, layout).last() else panic("there's room")
+  }
+
+  expect layout.leading_zeros() == 0
+  expect compare_moves(problem, region, layout).size == region / size
+}
+
+test "a request can be far larger than the region" {
+  huge = Int.max_value()
+  rules = Rules.new(Problem { sizes: [huge], ceiling: huge, policy: :first_fit }, 63)
+  expect rules.failing_request(empty) == huge
+}
