@@ -1,0 +1,77 @@
+// A slow and obvious answer to the spec's question, for tests to compare with. It keeps a heap as a
+// picture, and calls none of the program's logic.
+import ./problem { Policy, Problem }
+
+pub data Answer {
+  // Every heap that can be reached in as few moves as it takes to get stuck, or every heap that can
+  // be reached at all if the region is safe.
+  pictures: Set<Text>,
+  // The length of a shortest failing sequence, counting the request that fails.
+  failing_moves: Int?,
+}
+
+pub fn solve(problem: Problem, region: Int) -> Answer {
+  var level: List<Text> = [".".repeat(region)], moves = 1
+  var pictures = Set.of(level)
+  while not level.is_empty() {
+    var reached = List<Text>()
+    for picture in level {
+      reached.append(frees(picture))
+      for size in problem.sizes {
+        if region - picture.count(".") + size > problem.ceiling { continue }
+        next = allocate(picture, size, problem.policy)
+          else return Answer { pictures, failing_moves: moves }
+        reached.push(next)
+      }
+    }
+
+    level = reached.filter(picture => pictures.add(picture))
+    moves += 1
+  }
+
+  Answer { pictures, failing_moves: none }
+}
+
+fn frees(picture: Str) -> List<Text> {
+  var results = List<Text>()
+  for start, symbol in picture.bytes {
+    if symbol != '#' { continue }
+    end = picture.skip(start + 1, "=")
+    results.push(picture[..start] + ".".repeat(end - start) + picture[end..])
+  }
+
+  results
+}
+
+fn allocate(picture: Str, size: Int, policy: Policy) -> Text? {
+  var gaps = List<(Int, Int)>()
+  for start, symbol in picture.bytes {
+    if symbol != '.' or (start > 0 and picture[start - 1] == '.') { continue }
+    length = picture.skip(start, ".") - start
+    if length >= size { gaps.push((start, length)) }
+  }
+
+  (at, _) = try gaps.min_by(((start, length)) => match policy {
+    :first_fit => (0, start)
+    :best_fit => (length, start)
+    :worst_fit => (-length, start)
+  })
+
+  picture[..at] + "#" + "=".repeat(size - 1) + picture[at + size..]
+}
+
+// A problem that's small enough for `solve`. The sizes may repeat, or be above the ceiling.
+pub data SmallCase {
+  sizes: [SmallSize; 3],
+  ceiling: SmallCeiling,
+  policy: Policy,
+  region: SmallRegion,
+}
+
+pub type SmallSize = Int where 1 <= it <= 5
+pub type SmallCeiling = Int where 1 <= it <= 6
+pub type SmallRegion = Int where 1 <= it <= 9
+
+pub fn SmallCase.problem(self) -> Problem {
+  Problem { sizes: [@sizes[0], @sizes[1], @sizes[2]], ceiling: @ceiling, policy: @policy }
+}
