@@ -8,10 +8,11 @@ pub type ByteCount = Int where it >= 1
 
 // A gap is a run of free bytes that can't be extended. A policy chooses among the gaps that are
 // large enough, and the block goes at the start of that gap. The lowest address wins a tie.
-pub type Policy =
-  | first_fit  // the lowest gap
-  | best_fit   // the smallest gap
-  | worst_fit  // the largest gap
+pub table Policy | word: Str {
+  first_fit      | "first-fit"  // the lowest gap
+  best_fit       | "best-fit"   // the smallest gap
+  worst_fit      | "worst-fit"  // the largest gap
+}
 
 // A program may ask for any of the sizes, as long as its live bytes stay within the ceiling. It may
 // free any of its blocks at any time.

@@ -21,7 +21,8 @@ pub table Reason    | message: Str {
 }
 
 pub fn check(problem: Problem, region: Region, example: Counterexample) {
-  claim if succeeds { closure.play(problem, region, moves_of(example)) is :no_room }
+  claim if succeeds { closure.play(problem, region, example.moves()) is :no_room }
+  claim if succeeds { not closure.is_safe(problem, region) }
   claim if succeeds {
     every step in example.steps { step.after.live_bytes() <= problem.ceiling }
   }
@@ -51,7 +52,8 @@ pub fn check(problem: Problem, region: Region, example: Counterexample) {
     state = next
   }
 
-  move_number = example.steps.size + 1
+  moves = example.moves()
+  move_number = moves.size
   match state.after(:allocate(example.request), problem, region) {
     :illegal => fail Flaw { move_number, reason: :illegal }
     :done(_) => fail Flaw { move_number, reason: :is_served }
@@ -61,8 +63,10 @@ pub fn check(problem: Problem, region: Region, example: Counterexample) {
   if not memory.is_stuck_on(example.request) {
     fail Flaw { move_number, reason: :differs_in_memory }
   }
+
+  prove closure.play(problem, region, moves) is :no_room
 }
 
-pub spec fn moves_of(example: Counterexample) -> [Move] {
-  example.steps.map(step => step.move) + [Move.allocate(example.request)]
+pub fn Counterexample.moves(self) -> List<Move> {
+  @steps.map(step => step.move) + [Move.allocate(@request)]
 }
