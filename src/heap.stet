@@ -128,6 +128,12 @@ pub fn Heap.draw(self, region: Region, edit out: List<u8>) {
   }
 }
 
+pub fn Heap.picture(self, region: Region) -> Text {
+  var drawn = List<u8>()
+  @draw(region, edit drawn)
+  drawn.into_text() else panic("a picture is ASCII")
+}
+
 // Returns none unless the picture is one that `draw` could have made of a heap's blocks.
 pub fn Heap.from_picture(picture: [u8], region: Region) -> Heap? {
   if picture.size != region { return none }

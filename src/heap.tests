@@ -43,11 +43,7 @@ test "a block can fill the largest region" {
   expect outcome(full, :free(0)) == :done(empty)
 }
 
-test "a picture reads back as it was drawn" {
-  var drawn = List<u8>()
-  heap_of("#==.##=.").draw(8, edit drawn)
-  expect drawn == "#==.##=.".bytes
-}
+test "a picture reads back as it was drawn" { expect heap_of("#==.##=.").picture(8) == "#==.##=." }
 
 test "a picture has the region's size, and no block without a first byte" {
   expect Heap.from_picture(each("", "#=", "#=..", "=..", "#.=", "#x."), 3) is none

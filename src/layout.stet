@@ -4,7 +4,7 @@
 // then another 1. So a block takes one bit more than its size, and each heap has exactly one word.
 // The heap `#.#==.` is 11 0 1001 0.
 import ./heap { Heap }
-import ./problem { ByteCount, Move, Policy, Problem, Region }
+import ./problem { ByteCount, Move, Policy, Problem, Region, max_region }
 
 pub type Layout = u64
 
@@ -14,8 +14,15 @@ pub const empty: Layout = 0
 pub type Rules { sizes: List<ByteCount>, ceiling: ByteCount, policy: Policy, region: Region }
 
 // Says whether a word has room for the region's bytes, and for as many blocks as could be live.
-pub fn fits_in_word(problem: Problem, region: Region) -> Bool {
+fn fits_in_word(problem: Problem, region: Region) -> Bool {
   problem.sizes.all(size => region + min(region, problem.ceiling) / size <= 64)
+}
+
+// Every smaller region fits too.
+pub fn largest_region(problem: Problem) -> Region {
+  var region: Region = max_region
+  while not fits_in_word(problem, region) { region -= 1 }
+  region
 }
 
 pub fn Rules.new(problem: Problem, region: Region) -> Rules {

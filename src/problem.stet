@@ -18,5 +18,14 @@ pub table Policy | word: Str {
 // free any of its blocks at any time.
 pub data Problem { sizes: List<ByteCount>, ceiling: ByteCount, policy: Policy }
 
+pub fn sizes_text(sizes: [ByteCount]) -> Text { sizes.map(size => "{size}").join(",") }
+
+// Reads sizes that are separated by commas.
+pub fn parse_sizes(text: Str) -> List<ByteCount>? {
+  var sizes = List<ByteCount>()
+  for digits in text.split(',') { sizes.push(try ByteCount.of(try digits.parse_digits(10))) }
+  sizes
+}
+
 // A block is freed by the address of its first byte.
 pub type Move = allocate(size: ByteCount) | free(address: Int)

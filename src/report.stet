@@ -73,7 +73,7 @@ pub fn Report.has_undecided(self) -> Bool {
 }
 
 pub fn Report.summary(self) -> Text {
-  var text = "sizes {@problem.sizes.map(size => "{size}").join(",")}, ceiling {@problem.ceiling}, {@problem.policy.word}\n"
+  var text = "sizes {problem.sizes_text(@problem.sizes)}, ceiling {@problem.ceiling}, {@problem.policy.word}\n"
   for region, verdict in @verdicts {
     text.add(match verdict {
       :safe(count) => "region {region}: safe, with {count.with_noun("state", "states")} listed\n"

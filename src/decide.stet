@@ -1,0 +1,24 @@
+// Turns the search's result for one region into evidence that the checker can read.
+import ./layout { Layout, Rules }
+import ./problem { Problem, Region }
+import ./replay { Counterexample, Step }
+import ./report { Finding }
+import ./search { Budget }
+
+pub fn decide(problem: Problem, region: Region, budget: Budget) -> Finding {
+  Finding {
+    region,
+    evidence: match search.explore(Rules.new(problem, region), budget) {
+      :closed(layouts) => :safe(layouts.map(found => layout.unpack(found)))
+      :failing(path, request) => :unsafe(Counterexample { steps: steps_along(path), request })
+      :over_budget => :undecided(budget)
+    },
+  }
+}
+
+fn steps_along(path: [Layout]) -> List<Step> {
+  List.filled_by(path.size, index => {
+    before = if index == 0 { layout.empty } else { path[index - 1] }
+    Step { move: layout.move_between(before, path[index]), after: layout.unpack(path[index]) }
+  })
+}
