@@ -1,8 +1,8 @@
-// The certificate's text, which README.md describes.
+// Writes a certificate, in the format that README.md describes.
 import ./problem { Move, Problem, Region, sizes_text }
 import ./report { Finding }
 
-const title = "safeheap certificate 1"
+pub const title = "safeheap certificate 1"
 
 pub fn opening(problem: Problem) -> Text {
   "{title}\nsizes {sizes_text(problem.sizes)}\nceiling {problem.ceiling}\npolicy {problem.policy.word}\n"
@@ -33,7 +33,7 @@ pub fn write_finding<E>(finding: Finding, add: fn([u8]) fails E) {
   }
 }
 
-fn move_text(move: Move) -> Text {
+pub fn move_text(move: Move) -> Text {
   match move {
     :allocate(size) => "allocate {size}"
     :free(address) => "free at {address}"

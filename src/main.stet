@@ -1,8 +1,10 @@
-// safeheap search --sizes 1,2 --ceiling 4
+// safeheap search --sizes 1,2 --ceiling 4 -o FILE
+// safeheap check FILE
 //
-// Finds how large a region a placement policy needs, and writes a certificate.
+// Finds how large a region a placement policy needs and writes a certificate, or checks one.
 import cli
 import io
+import ./audit { Rejected, audit }
 import ./certificate
 import ./decide { decide }
 import ./layout
@@ -12,7 +14,8 @@ import ./search { Budget }
 
 // Finds how much memory a placement policy needs, by exploring every state of a tiny heap.
 type Command =
-  | search(SearchOptions)  // decide each region size, and write a certificate
+  | search(SearchOptions)        // decide each region size, and write a certificate
+  | check(file: cli.FileOrDash)  // verify a certificate, or with - the one on standard input
 
 data SearchOptions {
   sizes: Sizes,                 // the block sizes in bytes, such as 1,2,4
@@ -43,6 +46,7 @@ Sizes is FromText {
 
 table Exit  | code: u8 {
   decided   | 0
+  rejected  | 1
   unusable  | 2  // a wrong command line, or a file that can't be read or written
   undecided | 3
 }
@@ -51,6 +55,7 @@ fn main() -> u8 {
   command = cli.read<Command>("safeheap") catch e { return cli.report(e) }
   match command {
     :search(options) => run_search(options, options.out?.path())
+    :check(file) => run_check(file.path())
   }
 }
 
@@ -72,7 +77,7 @@ fn run_search(options: SearchOptions, out: Path?) -> u8 {
 
   io.print_error(report.summary())
   if is_cut_off { return complain(:undecided, "undecided: {too_wide}") }
-  if report.has_undecided() { Exit.undecided.code } else { Exit.decided.code }
+  exit_code(report)
 }
 
 // Decides each region in turn. Returns true if it had to stop at the largest, and would have gone
@@ -94,6 +99,22 @@ fn sweep(
   }
 
   options.to is none
+}
+
+fn run_check(path: Path?) -> u8 {
+  report = audit(io.reader_or_stdin(path)) catch e {
+    return match e {
+      Rejected(rejected) => complain(:rejected, "rejected: {rejected.message}")
+      io.Error(reason) => complain(:unusable, "{reason}")
+    }
+  }
+
+  Console.print(report.summary())
+  exit_code(report)
+}
+
+fn exit_code(report: Report) -> u8 {
+  if report.has_undecided() { Exit.undecided.code } else { Exit.decided.code }
 }
 
 fn complain(exit: Exit, message: Str) -> u8 {

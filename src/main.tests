@@ -1,5 +1,6 @@
 // These tests run the real main on a simulated machine.
 import server/scenarios { CommandResult, check_all_or_nothing, read_file, run_command }
+import ./model { SmallCase }
 
 fn with_tool(scene: fn()) { scenarios.run(main, autostart: false, scene) }
 
@@ -123,4 +124,115 @@ test "a certificate that can't be saved gives no verdicts" with scenarios {
 
 test "whatever fails, a certificate is saved whole or not at all" with scenarios {
   with_tool(() => check_all_or_nothing("{small_search} -o saved"))
+}
+
+test "the checker gives the search's summary and exit code" with scenarios {
+  command = "{small_search} -o saved {each("", "--budget 14", "--from 1 --to 6")}"
+  with_tool(() => {
+    searched = run_command(command)
+    expect run_command("check saved")
+      == CommandResult { exit_code: searched.exit_code, stdout: searched.stderr }
+  })
+}
+
+test "a certificate can have CR LF, more empty lines and no last newline" with scenarios {
+  input = small_certificate.replace("\n", "\r\n\r\n").trim()
+  with_tool(() => {
+    expect run_command("check -", input: input) == CommandResult { stdout: small_summary }
+  })
+}
+
+test "a forged certificate is rejected, with the reason" with scenarios {
+  (genuine, forged, reason) = each(
+    ("....\n", "", "region 4: the empty heap isn't listed"),
+    ("###.\n", "", "region 4: from ##.., allocate 1 leads to a heap that isn't listed"),
+    ("..#=\n", "", "region 4: from #.#=, free at 0 leads to a heap that isn't listed"),
+    ("ceiling 3", "ceiling 4", "region 4: from #=.., allocate 2 leads to a heap that isn't listed"),
+    (
+      "sizes 1,2",
+      "sizes 1,2,3",
+      "region 4: from ...., allocate 3 leads to a heap that isn't listed",
+    ),
+    (
+      "region 4 safe",
+      "region 1 safe\n.\n#\nregion 4 safe",
+      "region 1: from ., allocate 2 finds no room",
+    ),
+    ("ceiling 3", "ceiling 2", "region 3: move 4 isn't legal"),
+    (".#. free at 0", "#.. free at 1", "region 3: move 4 finds room"),
+    ("free at 0", "free at 1", "region 3: move 3 doesn't give the heap that's shown"),
+    ("\nend", "region 3 undecided at 1\nend", "region 3: it appears twice"),
+    ("certificate 1", "certificate 2", `line 1: expected "safeheap certificate 1"`),
+    ("sizes 1,2", "sizes 0", `line 2: expected "sizes" and a list, such as 1,2`),
+    ("ceiling 3", "ceiling 99999999999999999999", `line 3: expected "ceiling" and a size`),
+    ("first-fit", "next-fit", `line 4: expected "policy" and its name`),
+    ("region 3", "region 64", `line 6: expected "region", its size and a verdict`),
+    (
+      "free at 0",
+      "free 0",
+      `line 9: expected a heap and its move, or "cannot allocate" and a size`,
+    ),
+    ("###.", "###", "line 27: expected a heap of 4 bytes"),
+    ("end\n", "", `line 29: expected "region" or "end"`),
+    ("end\n", "end\nend\n", `line 30: expected nothing after "end"`),
+  )
+
+  with_tool(() => {
+    expect run_command("check -", input: small_certificate.replace(genuine, forged))
+      == CommandResult { exit_code: 1, stderr: "safeheap: rejected: {reason}\n" }
+  })
+}
+
+// With a ceiling of 3 the same set is closed under either policy, so this takes a larger problem.
+test "one policy's closed set doesn't pass for another's" with scenarios {
+  with_tool(() => {
+    genuine = run_command("search --sizes 1,2 --ceiling 4 --from 6").stdout
+    expect run_command("check -", input: genuine).exit_code == 0
+    checked = run_command("check -", input: genuine.replace("first-fit", "worst-fit"))
+    expect checked.exit_code == 1
+      and checked.stderr.ends_with("leads to a heap that isn't listed\n")
+  })
+}
+
+test "a certificate that's cut short anywhere is rejected" with scenarios {
+  with_tool(() => {
+    for size in 0..small_certificate.trim().size {
+      checked = run_command("check -", input: small_certificate.bytes[..size])
+      expect checked.exit_code == 1 and checked.stdout == ""
+    }
+  })
+}
+
+test "a damaged certificate is rejected, unless it still says the same" (position: u16, byte: u8)
+    with scenarios {
+  var input = copy small_certificate.bytes
+  input[Int(position) % input.size] = byte
+  with_tool(() => {
+    checked = run_command("check -", input: input)
+    expect [(0, small_summary), (1, "")].has((checked.exit_code, checked.stdout))
+  })
+}
+
+test "a certificate that can't be read isn't called rejected" with scenarios {
+  with_tool(() => {
+    expect run_command("check missing")
+      == CommandResult { exit_code: 2, stderr: "safeheap: \"missing\": no such file or folder\n" }
+  })
+}
+
+test "the checked verdict is the model's" (case: SmallCase) with scenarios {
+  answer = model.solve(case.problem(), case.region)
+  verdict = if answer.failing_moves is some(count) {
+    "unsafe, failing at move {count}"
+  } else {
+    "safe, with {answer.pictures.size.with_noun("state", "states")} listed"
+  }
+
+  question = "--sizes {case.sizes[0]},{case.sizes[1]},{case.sizes[2]} --ceiling {case.ceiling} --policy {case.policy.word}"
+  with_tool(() => {
+    searched = run_command("search {question} --from {case.region} --to {case.region}")
+    checked = run_command("check -", input: searched.stdout)
+    expect searched.exit_code == 0 and checked.exit_code == 0
+    expect checked.stdout.lines()[1] == "region {case.region}: {verdict}"
+  })
 }
