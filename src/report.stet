@@ -57,6 +57,13 @@ pub fn Report.smallest_safe(self) -> Region? {
     is_safe(@problem, smallest) and every region in 1..smallest { not is_safe(@problem, region) }
   }
 
+  claim every candidate: Region {
+    if @verdicts.get(candidate) is some(:safe(_))
+        and every region in 1..candidate { @verdicts.get(region) is some(:unsafe(_)) } {
+      result == candidate
+    }
+  }
+
   for region in 1..problem.max_region + 1 {
     match @verdicts.get(region) {
       some(:safe(_)) => return region
