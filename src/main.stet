@@ -109,7 +109,10 @@ fn run_check(path: Path?) -> u8 {
     }
   }
 
-  Console.print(report.summary())
+  io.write_stdout(report.summary() + "\n") catch e {
+    return complain(:unusable, "the summary wasn't written: {e}")
+  }
+
   exit_code(report)
 }
 

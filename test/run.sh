@@ -16,3 +16,11 @@ sed 2000000d large.cert | "$PROGRAM" check - > checked 2> errors || code=$?
 test "$code" = 1
 test ! -s checked
 grep -q "^safeheap: rejected: region 22: .* leads to a heap that isn't listed" errors
+
+# Output that's lost isn't mistaken for a verdict.
+if [ -w /dev/full ]; then
+  code=0
+  "$PROGRAM" search --sizes 1,2 --ceiling 3 2> searched | "$PROGRAM" check - > /dev/full 2> errors || code=$?
+  test "$code" = 2
+  grep -q "^safeheap: the summary wasn't written" errors
+fi
