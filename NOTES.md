@@ -21,3 +21,8 @@
 ## Other rules
 - A heap that's larger than a safe one isn't assumed to be safe. Each size is decided by itself.
 - A request for a size above the ceiling is never legal, so such a size changes nothing.
+- Regions start at 1 byte, so that's the smallest safe one even if no request is legal.
+- The budget has to cover every state that's as near the empty heap as the one where a request
+  fails. Otherwise the region is undecided, even if the search had already come across that state.
+- The same command always writes the same certificate, on any number of cores.
+- A `--from` or `--to` whose layouts wouldn't fit in a word is refused before any search starts.
