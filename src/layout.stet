@@ -11,7 +11,15 @@ pub type Layout = u64
 pub const empty: Layout = 0
 
 // A problem in a region whose layouts all fit in a word. The sizes are distinct and ascending.
-pub type Rules { sizes: List<ByteCount>, ceiling: ByteCount, policy: Policy, region: Region }
+pub type Rules {
+  pub readonly sizes: List<ByteCount>,
+  pub readonly ceiling: ByteCount,
+  pub readonly policy: Policy,
+  pub readonly region: Region,
+}
+
+// A run of free bytes. `opening` is the bit that stands for the first of them.
+pub data Gap { opening: u64, size: Int }
 
 // Says whether a word has room for the region's bytes, and for as many blocks as could be live.
 fn fits_in_word(problem: Problem, region: Region) -> Bool {
@@ -43,6 +51,17 @@ pub fn Rules.failing_request(self, layout: Layout) -> ByteCount? {
 
 // Calls `visit` with the layout after each legal move. No request may be failing in this one.
 pub inline fn Rules.each_successor(self, layout: Layout, visit: fn(Layout)) {
+  each_free(layout, visit)
+  gaps = @gaps(layout)
+  allowance = @allowance(gaps)
+  for size in @sizes {
+    if size > allowance { break }
+    visit(with_block(layout, choose(@policy, places_for(size, gaps)), size))
+  }
+}
+
+// Calls `visit` with the layout that's left when each block is freed.
+pub inline fn each_free(layout: Layout, visit: fn(Layout)) {
   var above = layout
   while above != 0 {
     below = layout & (lowest_bit(above) - 1)
@@ -50,24 +69,47 @@ pub inline fn Rules.each_successor(self, layout: Layout, visit: fn(Layout)) {
     above ^= lowest_bit(above)
     visit(below | (above >> 1))
   }
+}
 
-  gaps = @gaps(layout)
-  allowance = @allowance(gaps)
-  for size in @sizes {
-    if size > allowance { break }
-    opening = choose(@policy, places_for(size, gaps))
-    below = layout & (opening - 1)
-    visit(below | opening | (opening << size) | ((layout ^ below) << 1))
-  }
+// Puts a block in the free bytes that begin at the bit `opening`.
+pub inline fn with_block(layout: Layout, opening: u64, size: ByteCount) -> Layout {
+  below = layout & (opening - 1)
+  below | opening | (opening << size) | ((layout ^ below) << 1)
+}
+
+pub inline fn block_count(layout: Layout) -> Int { layout.count_ones() / 2 }
+pub inline fn live_bytes(layout: Layout) -> Int { inside_blocks(layout).count_ones() }
+
+// The address after the last block.
+pub inline fn end_address(layout: Layout) -> Int { layout.bit_width() - block_count(layout) }
+
+// Returns the gap that a policy would take if it could only use those below the last block.
+pub fn inner_gap(layout: Layout, size: ByteCount, policy: Policy) -> Gap? {
+  if layout == empty { return none }
+  chosen_gap(free_bits(layout, layout.bit_width()), size, policy)
+}
+
+inline fn chosen_gap(gaps: u64, size: ByteCount, policy: Policy) -> Gap? {
+  places = places_for(size, gaps)
+  if places == 0 { return none }
+  opening = choose(policy, places)
+  Gap { opening, size: (~(gaps >> opening.trailing_zeros())).trailing_zeros() }
 }
 
 // Returns a mask of the bits that stand for free bytes.
 inline fn Rules.gaps(self, layout: Layout) -> u64 {
-  // A bit is inside a block if there's an odd number of ones up to it.
+  free_bits(layout, @region + block_count(layout))
+}
+
+inline fn free_bits(layout: Layout, width: Int) -> u64 {
+  ~(inside_blocks(layout) | layout) & (u64.max_value() >> (64 - width))
+}
+
+// Returns the bits that stand for live bytes. Each has an odd number of ones up to it.
+inline fn inside_blocks(layout: Layout) -> u64 {
   var inside = layout
   for step in 0..6 { inside ^= inside <<% (1 << step) }
-  width = @region + layout.count_ones() / 2
-  ~(inside | layout) & (u64.max_value() >> (64 - width))
+  inside
 }
 
 // How many more bytes may be live.
