@@ -3,18 +3,18 @@
 // The search cuts a layout at an address. The blocks that lie wholly below the cut are its column,
 // and the others are its row. Each is packed like a layout that has only those blocks.
 import parallel
-import ./bundle { Bundle, index_for, lane_count, lane_for }
+import ./bundle { Bundle, Item, lane_count }
 import ./layout { Layout, Rules, block_count, end_address, live_bytes }
 import ./problem { ByteCount, Policy }
 
 // This leaves room in `bundle.max_bundles` for the bundles that are only partly filled.
-const max_columns = 300_000
+const max_columns = 700_000
 
 // Every move adds or removes a block, so it leads from one side to the other.
 pub type Columns {
   pub readonly cut: Int,
   pub readonly sides: List<Side>,  // those with an even number of blocks, and then an odd one
-  numbers: Map<Layout, u32>,
+  pub readonly count: Int,
   sizes: List<ByteCount>,
   policy: Policy,
 }
@@ -23,9 +23,10 @@ pub type Columns {
 // columns of a bundle have the same live bytes and the same number of blocks.
 pub data Side {
   layouts: List<Layout>,
+  slots: List<Item>,                  // a linear-probing table of the columns' numbers
   limits: List<Int>,                  // for each n, how many bundles have at most n live bytes
   spans: List<Span>,                  // for each bundle
-  frees: List<u32>,                   // the columns that frees lead to
+  frees: List<Item>,                  // the columns that frees lead to
   placements: List<List<Placement>>,  // for each size up to the cut, and each column with room
   masks: List<u64>,                   // for each plane, and then each bundle
 }
@@ -40,11 +41,11 @@ pub const frees_margin = 8
 // block, and the space after that block. Each leads to a column of the other side, or to `nowhere`.
 pub data Placement { inner: u32, after: u32 }
 
-pub const nowhere: u32 = (1 << 24) - 1
+pub const nowhere: Item = 64 * bundle.max_bundles - 1
 
-pub inline fn Placement.inner_column(self) -> u32 { @inner & nowhere }
+pub inline fn Placement.inner_column(self) -> Item { @inner & nowhere }
 pub inline fn Placement.inner_rank(self) -> u8 { u8(@inner >> 24) }
-pub inline fn Placement.column_after(self) -> u32 { @after & nowhere }
+pub inline fn Placement.column_after(self) -> Item { @after & nowhere }
 pub inline fn Placement.end(self) -> u8 { u8(@after >> 24) }
 
 // A policy takes the gap of the lowest rank, and among those the one at the lowest address.
@@ -87,19 +88,29 @@ pub fn Columns.new(rules: Rules, cut: Int) -> Columns {
     classes[live_bytes(column) * (cut + 1) + block_count(column)].push(column)
   })
 
-  for edit class in classes { class.sort() }
-  var numbers = Map<Layout, u32>()
-  var sides = List.filled_by(2, parity => number_side(classes, parity, cut, edit numbers))
-  var columns = Columns { cut, sides: [], numbers, sizes, policy: rules.policy }
-  for edit side in sides { columns.tabulate(edit side, rules.ceiling) }
-  columns.sides = sides
+  // Columns that are fragmented alike tend to be reached at the same depth, so this fills bundles.
+  classes.parallel_each((_, edit class) => class.sort_by_int(column => {
+    (count, largest) = layout.fragmentation(column)
+    64 * count + largest
+  }))
+
+  sides = parallel.filled_by(2, parity => number_side(classes, parity, cut))
+  var columns = Columns {
+    cut,
+    sides,
+    count: classes.sum(class => class.size),
+    sizes,
+    policy: rules.policy,
+  }
+
+  for parity in 0..2 { columns.tabulate(parity, rules.ceiling) }
   columns
 }
 
-pub fn Columns.count(self) -> Int { @numbers.size }
-
-pub fn Columns.number_of(self, column: Layout) -> u32 {
-  @numbers.get(column) else panic("every column within the ceiling has a number")
+pub fn Side.number_of(self, column: Layout) -> Item {
+  var slot = layout.hash_below(column, 2 * @layouts.size)
+  while @layouts[@slots[slot]] != column { slot += 1 }
+  @slots[slot]
 }
 
 // Visits a column, and each that can be made by adding blocks after its last.
@@ -124,18 +135,21 @@ fn appended(column: Layout, address: Int, size: ByteCount) -> Layout {
   layout.with_block(column, u64(1) << (address + block_count(column)), size)
 }
 
-fn number_side(
-  classes: [List<Layout>],
-  parity: Int,
-  cut: Int,
-  edit numbers: Map<Layout, u32>,
-) -> Side {
-  var side = Side { layouts: [], limits: [], spans: [], frees: [], placements: [], masks: [] }
+fn number_side(classes: [List<Layout>], parity: Int, cut: Int) -> Side {
+  var side = Side {
+    layouts: [],
+    slots: [],
+    limits: [],
+    spans: [],
+    frees: [],
+    placements: [],
+    masks: [],
+  }
+
   var free_count = 0
   for live in 0..=cut {
     for blocks in parity..=live by 2 {
       for group in classes[live * (cut + 1) + blocks].chunks(lane_count) {
-        for lane, column in group { numbers[column] = u32(side.layouts.size + lane) }
         side.layouts.extend(group)
         side.layouts.grow_by(64 - group.size, unused)
         side.spans.push(Span { start: u32(free_count), blocks: u32(blocks) })
@@ -146,33 +160,47 @@ fn number_side(
     side.limits.push(side.spans.size)
   }
 
-  side.frees = List.filled(free_count + frees_margin, nowhere)
+  // The table doesn't wrap around. It grows if a probe runs off its end.
+  side.slots = List.filled(2 * side.layouts.size, nowhere)
+  for number, column in side.layouts {
+    if column == unused { continue }
+    var slot = layout.hash_below(column, 2 * side.layouts.size)
+    while slot < side.slots.size and side.slots[slot] != nowhere { slot += 1 }
+    if slot == side.slots.size { side.slots.push(nowhere) }
+    side.slots[slot] = Item(number)
+  }
+
+  side.frees = List.filled(free_count + frees_margin, Item(0))
   side
 }
 
 // Fills the lanes that have no column. No layout has an odd number of ones.
 const unused: Layout = 1
 
-fn Columns.tabulate(self, edit side: Side, ceiling: ByteCount) {
-  layouts = side.layouts[..]
-  bounds = side.spans.map(span => Int(span.start)) + [side.frees.size]
-  parallel.parts(edit side.frees, bounds, (index, edit frees) => {
+fn Columns.tabulate(edit self, parity: Int, ceiling: ByteCount) {
+  var frees = @sides[parity].frees.take(), placements = List<List<Placement>>()
+  side = @sides[parity]
+  other = @sides[1 - parity]
+  bounds = side.spans.map(span => Int(span.start)) + [frees.size]
+  parallel.parts(edit frees, bounds, (index, edit part) => {
     var count = 0
-    for column in layouts.chunk(index, 64) {
+    for column in side.layouts.chunk(index, 64) {
       if column == unused { break }
       layout.each_free(column, freed => {
-        frees[count] = @number_of(freed)
+        part[count] = other.number_of(freed)
         count += 1
       })
     }
   })
 
   for size in @sizes {
-    with_room = layouts[..64 * side.limit(ceiling - size)]
-    side.placements.push(parallel.map(with_room, column => @placement(column, size)))
+    with_room = side.layouts[..64 * side.limit(ceiling - size)]
+    placements.push(parallel.map(with_room, column => @placement(column, size, other)))
   }
 
-  side.masks = @masks(side)
+  @sides[parity].frees = frees
+  @sides[parity].placements = placements
+  @sides[parity].masks = @masks(@sides[parity])
 }
 
 // How many bundles have at most this many live bytes.
@@ -180,24 +208,24 @@ pub inline fn Side.limit(self, live: Int) -> Int {
   if live < 0 { 0 } else { @limits[min(live, @limits.size - 1)] }
 }
 
-fn Columns.placement(self, column: Layout, size: ByteCount) -> Placement {
+fn Columns.placement(self, column: Layout, size: ByteCount, other: Side) -> Placement {
   var inner = nowhere, rank = no_room, after = nowhere, end = 0
   if column != unused {
     if layout.inner_gap(column, size, @policy) is some(gap) {
-      inner = @number_of(layout.with_block(column, gap.opening, size))
+      inner = other.number_of(layout.with_block(column, gap.opening, size))
       rank = rank_of(gap.size, size, @policy)
     }
 
     end = end_address(column)
-    if end + size <= @cut { after = @number_of(appended(column, end, size)) }
+    if end + size <= @cut { after = other.number_of(appended(column, end, size)) }
   }
 
   Placement { inner: inner | (u32(rank) << 24), after: after | (u32(end) << 24) }
 }
 
 // A plane has a bit for each column. A filter passes the columns that are in the plane `gaps`, and
-// in just one of the other two, and whose bundles are below the limit.
-pub data Filter { limit: u16, gaps: u16, ends: u8, other_ends: u8 }
+// in just one of the other two, and have at most `live` live bytes.
+pub data Filter { live: u8, ends: u8, other_ends: u8, gaps: u16 }
 
 // The columns whose last block ends at this address or later, and those that it ends before.
 pub fn Columns.ending_from(self, address: Int) -> u8 { u8(2 * address.clamp(0, @cut + 1)) }
@@ -252,9 +280,10 @@ pub inline fn Side.sift(self, bundles: [Bundle], filter: Filter, visit: fn(Int, 
   gaps = @masks.chunk(Int(filter.gaps), width)
   ends = @masks.chunk(Int(filter.ends), width)
   other_ends = @masks.chunk(Int(filter.other_ends), width)
+  limit = @limit(filter.live)
   for each in bundles {
     index = bundle.index_of(each)
-    if index >= filter.limit { break }
+    if index >= limit { break }
     visit(index, each & gaps[index] & (ends[index] ^ other_ends[index]))
   }
 }

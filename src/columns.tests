@@ -1,5 +1,5 @@
+import ./bundle { index_for, lane_for }
 import ./model { SmallCase }
-import ./problem { Problem }
 
 // Every column of both sides, as its side, its number and its layout.
 fn all_of(columns: Columns) -> List<(Int, u32, Layout)> {
@@ -24,7 +24,7 @@ fn passes(side: Side, number: u32, filter: Filter) -> Bool {
 
 test "the widest cut is the last within the limit" (case: SmallCase) {
   rules = Rules.new(case.problem(), case.region)
-  count = Columns.new(rules, case.region).count()
+  count = Columns.new(rules, case.region).count
   expect widest_cut(rules, count) == case.region
   if count > 1 { expect widest_cut(rules, count - 1) < case.region }
 }
@@ -34,7 +34,7 @@ test "columns are in order of live bytes, and list their frees" (case: SmallCase
   for (parity, number, column) in all_of(columns) {
     side = columns.sides[parity]
     index = index_for(number)
-    expect columns.number_of(column) == number and block_count(column) % 2 == parity
+    expect side.number_of(column) == number and block_count(column) % 2 == parity
     expect side.limit(live_bytes(column) - 1) <= index < side.limit(live_bytes(column))
 
     var expected = List<Layout>()
@@ -55,9 +55,10 @@ test "a filter picks columns by their inner gaps and their ends" (
   (later_gap, address) = (Int(gap % 12), Int(end % 12) - 1)
   for (parity, number, column) in all_of(columns) {
     for nth_size, size in rules.sizes {
+      if size > rules.ceiling { break }
       side = columns.sides[parity]
       filter = Filter {
-        limit: u16(side.limit(rules.ceiling - size)),
+        live: u8(rules.ceiling - size),
         gaps: columns.yielding_to(nth_size, later_gap),
         ends: columns.ending_from(address),
         other_ends: columns.ending_before(0),

@@ -1,14 +1,14 @@
 // Turns the search's result for one region into evidence that the checker can read.
-import ./layout { Layout, Rules }
-import ./problem { Problem, Region }
+import ./layout { Layout }
+import ./problem { Region }
 import ./replay { Counterexample, Step }
 import ./report { Finding }
-import ./search { Budget }
+import ./search { Budget, Searcher }
 
-pub fn decide(problem: Problem, region: Region, budget: Budget) -> Finding {
+pub fn decide(edit searcher: Searcher, region: Region, budget: Budget) -> Finding {
   Finding {
     region,
-    evidence: match search.explore(Rules.new(problem, region), budget) {
+    evidence: match searcher.explore(region, budget) {
       :closed(layouts) => :safe(layouts.map(found => layout.unpack(found)))
       :failing(path, request) => :unsafe(Counterexample { steps: steps_along(path), request })
       :over_budget => :undecided(budget)

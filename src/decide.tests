@@ -1,11 +1,12 @@
-import ./problem { Policy }
+import ./problem { Policy, Problem }
 import ./report { Report }
 
 fn smallest_safe(sizes: List<problem.ByteCount>, ceiling: Int, policy: Policy) -> Int {
   var report = Report.new(Problem { sizes, ceiling, policy }), region = 0
+  var searcher = Searcher.new(report.problem)
   while report.smallest_safe() is none {
     region += 1
-    report.add(decide(report.problem, region, 1_000_000))
+    report.add(decide(edit searcher, region, 1_000_000))
   }
 
   region

@@ -89,6 +89,71 @@ pub fn inner_gap(layout: Layout, size: ByteCount, policy: Policy) -> Gap? {
   chosen_gap(free_bits(layout, layout.bit_width()), size, policy)
 }
 
+// Returns how many gaps there are below the last block, and the size of the largest.
+pub fn fragmentation(layout: Layout) -> (Int, Int) {
+  if layout == empty { return (0, 0) }
+  var runs = free_bits(layout, layout.bit_width()), largest = 0
+  count = (runs & ~(runs >> 1)).count_ones()
+  while runs != 0 {
+    runs &= runs >> 1
+    largest += 1
+  }
+
+  (count, largest)
+}
+
+// Returns the gap that the policy would take if it could only use those above the first block.
+pub fn Rules.upper_gap(self, layout: Layout, size: ByteCount) -> Gap? {
+  chosen_gap(@gaps(layout) & ~(lowest_bit(layout) -% 1), size, @policy)
+}
+
+// Calls `visit` with each layout from which a legal move leads to this one, unless a request fails
+// there.
+pub fn Rules.each_predecessor(self, layout: Layout, visit: fn(Layout)) {
+  each_free(layout, before => {
+    if @leads_to(before, layout) { visit(before) }
+  })
+
+  gaps = @gaps(layout)
+  for size in @sizes {
+    if size > @allowance(gaps) { break }
+    var places = places_for(size, gaps)
+    while places != 0 {
+      before = with_block(layout, lowest_bit(places), size)
+      if @failing_request(before) is none { visit(before) }
+      places ^= lowest_bit(places)
+    }
+  }
+}
+
+pub fn Rules.leads_to(self, from: Layout, target: Layout) -> Bool {
+  if @failing_request(from) is not none { return false }
+  var is_found = false
+  @each_successor(from, next => {
+    if next == target { is_found = true }
+  })
+
+  is_found
+}
+
+// Returns the blocks that lie wholly below an address, and the others.
+pub fn cut_at(layout: Layout, address: Int) -> (Layout, Layout) {
+  var above = layout, count = 0
+  while above != 0 {
+    closing = lowest_bit(above ^ lowest_bit(above))
+    if closing.trailing_zeros() - count > address { break }
+    above ^= lowest_bit(above) ^ closing
+    count += 1
+  }
+
+  (layout ^ above, above >> count)
+}
+
+// Undoes `cut_at`.
+pub inline fn joined(lower: Layout, upper: Layout) -> Layout {
+  lower | (upper << block_count(lower))
+}
+
 inline fn chosen_gap(gaps: u64, size: ByteCount, policy: Policy) -> Gap? {
   places = places_for(size, gaps)
   if places == 0 { return none }
@@ -173,3 +238,8 @@ pub fn unpack(layout: Layout) -> Heap {
 }
 
 inline fn lowest_bit(bits: u64) -> u64 { bits & (0 -% bits) }
+
+// Spreads layouts evenly over the numbers below `count`.
+pub inline fn hash_below(layout: Layout, count: Int) -> Int {
+  Int(((layout ^ (layout >> 29)) *% 0xbf58_476d_1ce4_e5b9).mul_high(u64(count)))
+}

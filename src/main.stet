@@ -10,7 +10,7 @@ import ./decide { decide }
 import ./layout
 import ./problem { ByteCount, Policy, Problem, Region }
 import ./report { Report }
-import ./search { Budget }
+import ./search { Budget, Searcher }
 
 // Finds how much memory a placement policy needs, by exploring every state of a tiny heap.
 type Command =
@@ -91,8 +91,9 @@ fn sweep(
   // No evidence is written until the checker has accepted it.
   claim before certificate.write_finding(written, _) { Report.add(_, written) returned _ }
 
+  var searcher = Searcher.new(report.problem)
   for region in options.from..=(options.to else largest) {
-    finding = decide(report.problem, region, options.budget)
+    finding = decide(edit searcher, region, options.budget)
     report.add(finding) catch _ { panic("the checker rejected the search's own evidence") }
     certificate.write_finding(finding, add)
     if options.to is none and finding.evidence is not :unsafe(_) { return false }

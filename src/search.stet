@@ -1,19 +1,15 @@
 // Searches breadth first through every layout that a program can reach, on all cores.
 //
-// A layout belongs to one shard, by its hash. To go a level deeper, each shard posts the successors
-// of its frontier to the shards that they belong to, and then each shard takes in its own post. No
-// two threads write to the same thing, so the result is the same on any number of cores.
+// Each layout's word is cut into a row and a column (columns.stet), and a level is a set of columns
+// for each row. The levels don't depend on the cut or on the number of cores, only the speed does.
 import parallel
+import ./bundle
+import ./columns { Columns, widest_cut }
+import ./grid { Grid }
 import ./layout { Layout, Rules }
-import ./problem { ByteCount }
-import ./word_set { WordSet }
-
-const shard_bits = 5
-const shard_count = 1 << shard_bits
-
-// How many layouts a shard expands before the post is delivered. This keeps the post in the cache,
-// and limits how far a search can run past its budget before it notices.
-const batch_size = 1024
+import ./problem { ByteCount, Problem, Region }
+import ./level { Level, max_shards }
+import ./shard { Notice, Shard, owner_of }
 
 pub type Budget = Int where it >= 1
 
@@ -23,94 +19,152 @@ pub type Result =
   | failing(path: List<Layout>, request: ByteCount)
   | over_budget
 
-// The layouts at depth d are those in `seen` from `level_starts[d]` up to `level_starts[d + 1]`.
-type Shard { seen: WordSet, level_starts: List<Int> }
+// None of these changes an answer. A level of more bundles than `large_level` is kept only if its
+// depth is a multiple of `stride`. A shard may gain `slack` more states than its share of the
+// budget before the total is looked at.
+data Tuning { shard_count: Int, max_rows: Int, large_level: Int = 100_000, slack: Int = 4096 }
 
-// What one shard has for each of the shards.
-type Post { to: List<List<Layout>> }
+const stride = 4
 
-// A level is looked at for failures only if it's within the budget, with all the levels before it.
-pub fn explore(rules: Rules, budget: Budget) -> Result {
-  var shards = List.filled_by(shard_count, _ => Shard { seen: WordSet.new(), level_starts: [0] })
-  var posts =
-    List.filled_by(shard_count, _ => Post { to: List.filled(shard_count, List<Layout>()) })
-  shards[shard_of(layout.empty)].seen.add_all([layout.empty])
+type Search { shards: List<Shard>, levels: List<List<Level>?> = [] }
 
-  var depth = 0
+// Searches one problem's regions in ascending order, and learns from each where to cut the next.
+pub type Searcher { problem: Problem, columns: Columns, row_count: Int = 0 }
+
+pub fn Searcher.new(take problem: Problem) -> Searcher {
+  columns = Columns.new(Rules.new(problem, 1), 0)
+  Searcher { problem, columns }
+}
+
+pub fn Searcher.explore(edit self, region: Region, budget: Budget) -> Result {
+  require region >= @columns.cut
+
+  rules = Rules.new(@problem, region)
+  if rules.failing_request(layout.empty) is some(request) { return :failing([], request) }
+
+  // A search is quickest with about eight columns to a row, and each region has more rows than the
+  // last. If there turn out to be far more, it soon shows, and the search starts again.
+  @widen(rules, 20)
   loop {
-    for edit shard in shards { shard.level_starts.push(shard.seen.words.size) }
-    widest = shards.map(shard => shard.level(depth).size).max() else panic("there are shards")
-    if widest == 0 { return :closed(all_layouts(take shards)) }
-
-    if least_where(shards, depth, found => rules.failing_request(found) is not none)
-        is some(stuck) {
-      request = rules.failing_request(stuck) else panic("a request was found to fail here")
-      return :failing(path_to(stuck, depth, shards, rules), request)
+    is_widest = @columns.cut == widest_cut(rules, Int.max_value())
+    tuning = Tuning {
+      shard_count: (@columns.count / 256).clamp(1, max_shards),
+      max_rows: if is_widest { Int.max_value() } else { @columns.count / 2 + 64 },
     }
 
-    for start in 0..widest by batch_size {
-      posts.parallel_each((index, edit post) => {
-        frontier = shards[index].level(depth)
-        post.refill(frontier[min(start, frontier.size)..].first_items(batch_size), rules)
-      })
-
-      shards.parallel_each((index, edit shard) => {
-        for post in posts { shard.seen.add_all(post.to[index]) }
-      })
-
-      if shards.sum(shard => shard.seen.words.size) > budget { return :over_budget }
-    }
-
-    depth += 1
+    grid = Grid.new(rules, @columns)
+    var search = Search.new(grid, tuning.shard_count)
+    outcome = search.run(grid, budget, tuning)
+    @row_count = search.row_count()
+    if outcome is some(found) { return found }
+    @widen(rules, 64)
   }
 }
 
-fn Shard.level(self, depth: Int) -> [Layout] {
-  @seen.words[@level_starts[depth]..@level_starts[depth + 1]]
+// Raises the cut until there would be up to this many columns to a row. Their product stays about
+// the same.
+fn Searcher.widen(edit self, rules: Rules, ratio: Int) {
+  cut = widest_cut(rules, (ratio * @row_count * @columns.count).isqrt())
+  if cut > @columns.cut { @columns = Columns.new(rules, cut) }
 }
 
-fn Post.refill(edit self, frontier: [Layout], rules: Rules) {
-  for edit layouts in @to { layouts.clear() }
-  for from in frontier {
-    rules.each_successor(from, next => @to[shard_of(next)].push(next))
+fn Search.new(grid: Grid, shard_count: Int) -> Search {
+  Search { shards: List.filled_by(shard_count, id => Shard.new(grid, id, shard_count)) }
+}
+
+// Returns none if there are too many rows. A level is looked at for failures only if it's within
+// the budget, with all the levels before it.
+fn Search.run(edit self, grid: Grid, budget: Budget, tuning: Tuning) -> Result? {
+  count = @shards.size
+  var last = List.filled(count, Level {})
+  loop {
+    depth = @levels.size
+    var current = List<Level>(), posts = List<List<List<Notice>>>()
+    for edit shard in @shards {
+      (part, post) = shard.finish_level(last.pop() else Level {})
+      current.push(part)
+      posts.push(post)
+    }
+
+    bundle_count = current.sum(part => part.bundles.size)
+    if bundle_count == 0 { return :closed(@all_layouts(grid)) }
+    if @shards.filter_map(shard => shard.least_stuck).min() is some(stuck) {
+      request = grid.rules.failing_request(stuck) else panic("a request was found to fail here")
+      return :failing(@path_to(stuck, grid), request)
+    }
+
+    if @row_count() > tuning.max_rows { return none }
+    var is_first_round = true
+    while is_first_round or not @shards.all(shard => shard.is_level_done()) {
+      // The quotas limit how far a search can run past its budget before it notices.
+      quota = (budget - @state_count()) / count + tuning.slack
+      @shards.parallel_each((_, edit shard) => {
+        if is_first_round { shard.receive(grid, posts) }
+
+        shard.advance(grid, current, depth + 1, quota)
+      })
+
+      if @state_count() > budget { return :over_budget }
+      is_first_round = false
+    }
+
+    is_kept = bundle_count <= tuning.large_level or depth % stride == 0
+    @levels.push(if is_kept { parallel.map(current, part => copy part) } else { none })
+    last = current
   }
 }
 
-fn shard_of(found: Layout) -> Int { Int(word_set.hash(found) >> (64 - shard_bits)) }
+fn Search.row_count(self) -> Int { @shards.sum(shard => shard.row_count()) }
+fn Search.state_count(self) -> Int { @shards.sum(shard => shard.state_count) }
 
-// Works back a level at a time, which saves keeping a parent for every layout.
-fn path_to(last: Layout, depth: Int, shards: [Shard], rules: Rules) -> List<Layout> {
-  var path = List<Layout>(), current = last
-  for earlier in reverse 0..depth {
+// Works back a level at a time, which saves keeping a parent for every layout. Taking the least
+// parent makes the result independent of the order in which they were found.
+fn Search.path_to(self, last: Layout, grid: Grid) -> List<Layout> {
+  var path = List<Layout>(), current = last, dead_ends = Set<(Layout, Int)>()
+  for depth in reverse 0..@levels.size {
     path.push(current)
-    child = current
-    current = least_where(shards, earlier, from => leads_to(rules, from, child))
+    current = @least_parent(current, depth, grid, edit dead_ends)
       else panic("every layout has a parent on the level before")
   }
 
   path.reversed()
 }
 
-fn leads_to(rules: Rules, from: Layout, target: Layout) -> Bool {
-  // A move adds or removes one block, and this rules out most layouts cheaply.
-  if (from.count_ones() - target.count_ones()).abs() != 2 { return false }
-  var is_found = false
-  rules.each_successor(from, next => {
-    if next == target { is_found = true }
-  })
+// Returns the least layout at this depth that leads to `child`, which can't be nearer than one
+// more.
+fn Search.least_parent(
+  self,
+  child: Layout,
+  depth: Int,
+  grid: Grid,
+  edit dead_ends: Set<(Layout, Int)>,
+) -> Layout? {
+  var parents = List<Layout>()
+  grid.rules.each_predecessor(child, parent => parents.push(parent))
+  parents.sort()
+  for parent in parents {
+    (lower, row) = layout.cut_at(parent, grid.columns.cut)
+    owner = owner_of(row, @shards.size)
+    number = @shards[owner].number_of(row) else continue
+    column = grid.columns.sides[layout.block_count(lower) % 2].number_of(lower)
+    if @levels[depth] is some(kept) {
+      if kept[owner].of_row(number).any(each => bundle.holds(each, column)) { return parent }
+    } else if not dead_ends.has((parent, depth)) {
+      if @shards[owner].has_seen(number, layout.block_count(lower) % 2, column)
+          and @least_parent(parent, depth - 1, grid, edit dead_ends) is not none {
+        return parent
+      }
 
-  is_found
+      _ = dead_ends.add((parent, depth))
+    }
+  }
+
+  none
 }
 
-// Taking the least match, and not the first, makes the result independent of the hash.
-fn least_where(shards: [Shard], depth: Int, test: pure fn(Layout) -> Bool) -> Layout? {
-  matches = parallel.map(shards, shard => shard.level(depth).filter(found => test(found)).min())
-  matches.filter_map(least => least).min()
-}
-
-fn all_layouts(take shards: List<Shard>) -> List<Layout> {
+fn Search.all_layouts(self, grid: Grid) -> List<Layout> {
   var layouts = List<Layout>()
-  for shard in take shards { layouts.extend(shard.seen.words) }
+  for shard in @shards { shard.each_seen(grid, found => layouts.push(found)) }
   layouts.sort()
   layouts
 }

@@ -1,12 +1,18 @@
 import ./model { SmallCase }
 import ./pictures { heap_of }
-import ./problem { Policy, Problem, Region }
+import ./plain
+import ./problem { Policy }
+
+fn explore(problem: Problem, region: Region, budget: Budget) -> Result {
+  var searcher = Searcher.new(problem)
+  searcher.explore(region, budget)
+}
 
 fn compare_with_model(problem: Problem, region: Region) {
   rules = Rules.new(problem, region)
   expected = model.solve(problem, region)
   needed = expected.pictures.size
-  match explore(rules, needed) {
+  match explore(problem, region, needed) {
     :closed(layouts) => {
       expect expected.failing_moves is none
       expect layouts.size == needed and layouts.is_sorted()
@@ -17,7 +23,7 @@ fn compare_with_model(problem: Problem, region: Region) {
       expect expected.failing_moves == path.size + 1
       var from = layout.empty
       for next in path {
-        expect leads_to(rules, from, next)
+        expect rules.leads_to(from, next)
         from = next
       }
 
@@ -26,7 +32,7 @@ fn compare_with_model(problem: Problem, region: Region) {
     :over_budget => panic("the model's states are within the budget")
   }
 
-  if needed > 1 { expect explore(rules, needed - 1) == :over_budget }
+  if needed > 1 { expect explore(problem, region, needed - 1) == :over_budget }
 }
 
 test "it finds the model's states or as short a failure, within exactly the model's budget" (
@@ -49,9 +55,64 @@ test "it agrees with the model on layouts that need the top half of the word" {
   )
 }
 
-// With one size, first fit can reach every subset of the places. The widest level here is more
-// than one batch for each shard.
-test "a level that takes more than one batch is expanded in full" {
-  rules = Rules.new(Problem { sizes: [1], ceiling: 19, policy: :first_fit }, 19)
-  expect explore(rules, 1 << 19) is :closed(layouts) and layouts.size == 1 << 19
+// With one size, first fit can reach every subset of the places.
+test "a search that starts again with a higher cut finds every layout" {
+  problem = Problem { sizes: [1], ceiling: 19, policy: :first_fit }
+  expect explore(problem, 19, 1 << 19) is :closed(layouts) and layouts.size == 1 << 19
+}
+
+// Forgets every level that it may, and looks at the budget as often as it can.
+fn compare_with_plain(
+  problem: Problem,
+  region: Region,
+  cut: Int,
+  shard_count: Int,
+  budget: Budget,
+) {
+  rules = Rules.new(problem, region)
+  if rules.failing_request(layout.empty) is not none { return }
+  columns = Columns.new(rules, cut)
+  grid = Grid.new(rules, columns)
+  var search = Search.new(grid, shard_count)
+  tuning = Tuning { shard_count, max_rows: Int.max_value(), large_level: 0, slack: 0 }
+  expect search.run(grid, budget, tuning) == plain.explore(rules, budget)
+}
+
+test "wherever it cuts, it gives the plain search's layouts or its very path" (
+  case: SmallCase,
+  cut: u8,
+  shards: u8,
+  budget: u8,
+) {
+  cut_address = Int(cut) % (case.region + 1)
+  compare_with_plain(
+    case.problem(),
+    case.region,
+    cut_address,
+    1 + shards % 5,
+    each(1 + Int(budget), 9999),
+  )
+}
+
+test "it gives the plain search's answers on long paths, wide words and many blocks" {
+  set_time_limit(120s)
+  (sizes, ceiling, region, cut): (List<ByteCount>, Int, Int, Int) = each(
+    ([1, 2, 4], 7, 13, 6),
+    ([1, 2], 9, 12, 10),
+    ([1], 12, 12, 11),
+    ([2, 3, 5], 11, 20, 9),
+    ([9, 13], 36, 60, 25),
+    ([1, 30], 31, 32, 4),
+    ([1, 2], 2, 62, 62),
+  )
+
+  compare_with_plain(Problem { sizes, ceiling, policy: each(Policy.all) }, region, cut, 32, 30_000)
+}
+
+test "a searcher's earlier regions don't change its answers" {
+  problem = Problem { sizes: [1, 2, 4], ceiling: 6, policy: each(Policy.all) }
+  var searcher = Searcher.new(problem)
+  for region in 1..=14 {
+    expect searcher.explore(region, 9999) == plain.explore(Rules.new(problem, region), 9999)
+  }
 }
