@@ -101,10 +101,20 @@ pub fn Heap.place(self, size: ByteCount, policy: Policy, region: Region) -> Int?
 }
 
 // Says whether a policy passes over a gap of one size for a later gap of another.
-table prefers(policy: Policy, later: Int, earlier: Int) -> Bool {
+pub table prefers(policy: Policy, later: Int, earlier: Int) -> Bool {
   :first_fit | _ | _ => false
   :best_fit  | _ | _ => later < earlier
   :worst_fit | _ | _ => later > earlier
+}
+
+// The bytes have to be free.
+pub fn Heap.with_block(self, start: Int, size: ByteCount) -> Heap {
+  Heap { used: @used | span(start, start + size), starts: @starts | span(start, start + 1) }
+}
+
+// Puts together two heaps whose blocks don't overlap.
+pub inline fn Heap.with_blocks_of(self, other: Heap) -> Heap {
+  Heap { used: @used | other.used, starts: @starts | other.starts }
 }
 
 pub fn Heap.live_bytes(self) -> Int { @used.count_ones() }

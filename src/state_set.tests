@@ -1,0 +1,59 @@
+import random
+import ./pictures { heap_of, random_heap }
+
+const ones_and_twos = Problem { sizes: [1, 2], ceiling: 9, policy: :first_fit }
+
+test "a block that crosses the cut belongs to the tail" {
+  numbering = Heads.new(ones_and_twos, 4)
+  (picture, head, tail) = each(
+    ("#.#=#.", "#.#=..", "....#."),
+    ("#..#=.", "#.....", "...#=."),
+    ("#====#", "......", "#====#"),
+    ("#==...", "#==...", "......"),
+  )
+
+  (number, found_tail) = numbering.split(heap_of(picture))
+  expect numbering.heaps[number] == heap_of(head) and found_tail == heap_of(tail)
+}
+
+test "a set has just the heaps that were added, whatever the cut" (
+  region: Region,
+  cut: u8,
+  seed: u64,
+) {
+  var rng = random.new(seed)
+  numbering = Heads.new(ones_and_twos, min(cut % 9, region))
+  var pile = Pile.new(), added = List<Heap>()
+  for _ in 0..3 {
+    var batch = Batch.new()
+    for _ in 0..rng.below(60) {
+      state = if rng.below(4) == 0 {
+        rng.choice(added) else heap.empty
+      } else {
+        random_heap(region, edit rng)
+      }
+
+      receipt = batch.add(numbering, state)
+      expect batch.heap_for(numbering, receipt) == state
+      added.push(state)
+    }
+
+    pile.add(batch)
+  }
+
+  set = pile.into_set(numbering)
+  expect set.listed_count == added.size
+  expect Set.of(set.list()) == Set.of(added) and set.list().size == Set.of(added).size
+  expect set.tails.all((_, groups) => groups.is_sorted_by(group => group.index))
+}
+
+test "no heap is lost at the highest cut, or when entries take each other's places" {
+  var rng = random.new(1)
+  states = List.filled_by(10_000, _ => random_heap(20, edit rng))
+  numbering = Heads.new(ones_and_twos, heads.cut_for(20, Int.max_value()))
+  var batch = Batch.new(), pile = Pile.new()
+  for state in states + states { _ = batch.add(numbering, state) }
+  pile.add(batch)
+  listed = pile.into_set(numbering).list()
+  expect Set.of(listed) == Set.of(states) and listed.size == Set.of(states).size
+}
