@@ -3,7 +3,7 @@
 import ./heap { Heap }
 import ./problem { Problem, Region }
 
-const max_cut = 12
+pub const max_cut = 12
 
 // Heads are numbered in groups of 64, and those of a group have the same number of blocks.
 pub const group_size = 64

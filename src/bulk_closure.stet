@@ -1,0 +1,259 @@
+// Decides what closure.stet does, for 64 tails at a time. It only says whether the set is closed.
+//
+// A move among a tail's blocks keeps the head, so it's checked for a group of heads with one
+// instruction. A move among a head's blocks keeps the tail, so once the bits have been transposed,
+// it's checked for 64 tails with one instruction.
+import parallel
+import ./head_moves { HeadMoves, chosen_gap, each_free }
+import ./heads { group_size }
+import ./heap { Heap, prefers }
+import ./problem { ByteCount, Problem, Region }
+import ./state_set { Group, StateSet }
+
+// `sizes` are those that are ever legal, and `moves` has the groups of heads that are in the set.
+type Checker {
+  problem: read Problem,
+  region: Region,
+  set: read StateSet,
+  sizes: List<ByteCount>,
+  moves: List<HeadMoves>,
+}
+
+// A mask has a bit for each of the tails that are being checked together.
+type Mask = u64
+
+data Tail { blocks: Heap, groups: [Group] }
+
+pub fn is_closed(problem: Problem, region: Region, set: StateSet) -> Bool {
+  require set.heads.cut <= region
+
+  if not covers(set, heap.empty, [Group { index: 0, members: 1 }], group => group.members) {
+    return false
+  }
+
+  var sizes = problem.sizes.filter(size => size <= problem.ceiling).sorted()
+  sizes.dedup()
+  if sizes.any(size => size > region) { return false }
+
+  var is_present = List.filled(set.heads.heaps.size / group_size, false), tails = List<Tail>()
+  for blocks, groups in set.tails {
+    for group in groups { is_present[group.index] = true }
+    tails.push(Tail { blocks, groups })
+  }
+
+  moves = parallel.filled_by(is_present.size, index => {
+    if is_present[index] { HeadMoves.of(set.heads, index, problem, sizes) } else { HeadMoves {} }
+  })
+
+  // Tails that have as many heads go together, so that few of the transposed bits are wasted.
+  tails.sort_by_int(tail => -tail.groups[tail.groups.size - 1].index)
+  checker = Checker { problem, region, set, sizes, moves }
+  parallel.find_where(tails.chunks(64).list(), together => not checker.stays_inside(together))
+    is none
+}
+
+// Says whether every legal move from these tails' states leads to a state in the set.
+simd fn Checker.stays_inside(self, tails: [Tail]) -> Bool {
+  // holders[n] has the tails that have head n.
+  width = tails.map(tail => tail.groups[tail.groups.size - 1].index + 1).max() else 0
+  var holders = List.filled(group_size * width, Mask(0))
+  for n, tail in tails {
+    for group in tail.groups { holders[group_size * group.index + n] = group.members }
+  }
+
+  var present = List<Int>()
+  for index in 0..width {
+    if transpose(edit holders.chunk(index, group_size)) { present.push(index) }
+  }
+
+  if not @head_frees_stay(holders, present) { return false }
+  for nth in 0..@sizes.size {
+    if not @requests_stay(tails, nth, holders, present) { return false }
+  }
+
+  tails.all(tail => @tail_frees_stay(tail))
+}
+
+fn Checker.tail_frees_stay(self, tail: Tail) -> Bool {
+  var stays = true
+  each_free(tail.blocks, @problem, freed => {
+    stays = stays and covers(@set, freed, tail.groups, group => group.members)
+  })
+
+  stays
+}
+
+inline fn Checker.head_frees_stay(self, holders: [Mask], present: [Int]) -> Bool {
+  var leaks: Mask = 0
+  for index in present {
+    frees = @moves[index].frees[..]
+    blocks = frees.size / group_size
+    for n, holding in holders.chunk(index, group_size) {
+      for freed in frees.chunk(n, blocks) { leaks |= holding & ~holders_of(holders, freed) }
+    }
+  }
+
+  leaks == 0
+}
+
+// None of the tails has a head that's beyond the list.
+inline fn holders_of(holders: [Mask], head: u32) -> Mask { holders.get(head) else 0 }
+
+// A state has three kinds of gap. From the lowest up, they're the inner gaps below its head's last
+// block, the middle gap between its head and its tail, and the upper gaps above its tail's first
+// block. This says which the tails choose for one size, for heads that end at one address.
+data Choice {
+  // by the size of the best inner gap
+  inner_if: [Mask; heads.max_cut + 1] = [0; heads.max_cut + 1],
+  otherwise_middle: Mask = 0,
+}
+
+// What the tails do with a request for one size.
+data Offers {
+  legal_with: [Mask; heads.max_cut + 1] = [0; heads.max_cut + 1],  // by the head's live bytes
+  choices: [Choice; heads.max_cut + 1] = [Choice {}; heads.max_cut + 1],  // by the head's end
+  upper_starts: [Int?; 64] = [none; 64],
+}
+
+fn Checker.offers(self, tails: [Tail], size: ByteCount) -> Offers {
+  var offers = Offers {}
+  (cut, policy) = (@set.heads.cut, @problem.policy)
+  for n, tail in tails {
+    bit = Mask(1) << n
+    spare = @problem.ceiling - size - tail.blocks.live_bytes()
+    if spare < 0 { continue }
+    for live in 0..=min(spare, cut) { offers.legal_with[live] |= bit }
+
+    first = min(tail.blocks.used.trailing_zeros(), @region)
+    filled_below = Heap { ..tail.blocks, used: tail.blocks.used | ((u64(1) << first) - 1) }
+    upper = chosen_gap(filled_below, size, policy, @region)
+    offers.upper_starts[n] = upper.map(gap => gap.0)
+    upper_gap = upper.map(gap => gap.1) else 0
+    for end in 0..=min(first, cut) {
+      edit choice = offers.choices[end]
+      middle_gap = first - end
+      is_middle =
+        middle_gap >= size and (upper is none or not prefers(policy, upper_gap, middle_gap))
+      choice.otherwise_middle |= Mask(is_middle) << n
+      later_gap = if is_middle { middle_gap } else { upper_gap }
+      for inner_gap in size..end {
+        choice.inner_if[inner_gap] |= Mask(
+          (later_gap == 0) | (not prefers(policy, later_gap, inner_gap))
+        ) << n
+      }
+    }
+  }
+
+  offers
+}
+
+inline fn Checker.requests_stay(
+  self,
+  tails: [Tail],
+  nth: Int,
+  holders: [Mask],
+  present: [Int],
+) -> Bool {
+  size = @sizes[nth]
+  offers = @offers(tails, size)
+  asking = present.filter(index => offers.legal_with[@moves[index].live_bytes] != 0)
+  last = asking.last() else return true
+
+  // The new block may belong to the tail, by crossing the cut or by going in an upper gap. These
+  // are filled in by head, and then transposed to give each tail's heads.
+  var crossing = List.filled(group_size * (last + 1), Mask(0)), upper = copy crossing
+  var any_crossing = [Mask(0); heads.max_cut + 1], any_upper: Mask = 0, leaks: Mask = 0
+  for index in asking {
+    moves = @moves[index]
+    legal = offers.legal_with[moves.live_bytes]
+    for n, request in moves.requests[nth] {
+      (head, end) = (group_size * index + n, moves.ends[n])
+      asked = holders[head] & legal
+      inner = asked & offers.choices[end].inner_if[request.inner_gap]
+      middle = asked & ~inner & offers.choices[end].otherwise_middle
+      leaks |= inner & ~holders_of(holders, request.inner)
+      if request.appended is some(appended) {
+        leaks |= middle & ~holders_of(holders, appended)
+      } else {
+        crossing[head] = middle
+        any_crossing[end] |= middle
+      }
+
+      upper[head] = asked & ~inner & ~middle
+      any_upper |= upper[head]
+    }
+
+    _ = transpose(edit crossing.chunk(index, group_size))
+    _ = transpose(edit upper.chunk(index, group_size))
+  }
+
+  if leaks != 0 { return false }
+  for n, tail in tails {
+    groups = tail.groups[..tail.groups.partition_point(group => group.index <= last)]
+    if (any_upper >> n) & 1 == 1 {
+      start = offers.upper_starts[n] else return false  // The request finds no room.
+      next = tail.blocks.with_block(start, size)
+      if not covers(@set, next, groups, group => upper[group_size * group.index + n]) {
+        return false
+      }
+    }
+
+    for end, tails_crossing in any_crossing {
+      if (tails_crossing >> n) & 1 == 0 { continue }
+      is_covered = covers(@set, tail.blocks.with_block(end, size), groups, group => {
+        crossing[group_size * group.index + n] & @moves[group.index].ending_at[end]
+      })
+
+      if not is_covered { return false }
+    }
+  }
+
+  true
+}
+
+// Says whether the set has this tail with each of the heads that `wanted` picks from the groups.
+inline fn covers(set: StateSet, tail: Heap, groups: [Group], wanted: fn(Group) -> u64) -> Bool {
+  listed: [Group] = if set.tails.get(tail) is some(found) { found } else { [] }
+  var at = 0, missing: u64 = 0
+  for group in groups {
+    while at < listed.size and listed[at].index < group.index { at += 1 }
+    members = if at < listed.size and listed[at].index == group.index {
+      listed[at].members
+    } else {
+      0
+    }
+
+    missing |= wanted(group) & ~members
+  }
+
+  missing == 0
+}
+
+// Swaps bit j of word i with bit i of word j. Returns false if they're all 0.
+simd fn transpose(edit words: [u64]) -> Bool {
+  require words.size == 64
+
+  var any_bits: u64 = 0
+  for word in words { any_bits |= word }
+  if any_bits == 0 { return false }
+  swap_quarters<32>(edit words, 0x0000_0000_ffff_ffff)
+  swap_quarters<16>(edit words, 0x0000_ffff_0000_ffff)
+  swap_quarters<8>(edit words, 0x00ff_00ff_00ff_00ff)
+  swap_quarters<4>(edit words, 0x0f0f_0f0f_0f0f_0f0f)
+  swap_quarters<2>(edit words, 0x3333_3333_3333_3333)
+  swap_quarters<1>(edit words, 0x5555_5555_5555_5555)
+  true
+}
+
+// In each square whose sides are twice `half`, swaps the two quarters that are off the diagonal.
+inline fn swap_quarters<half>(edit words: [u64], low_bits: u64) {
+  require words.size == 64
+
+  for base in 0..64 by 2 * half {
+    for i in base..base + half {
+      moved = ((words[i] >> half) ^ words[i + half]) & low_bits
+      words[i] ^= moved <<% half
+      words[i + half] ^= moved
+    }
+  }
+}
