@@ -1,5 +1,5 @@
 import random
-import ./pictures { heap_of }
+import ./pictures { heap_of, random_heap }
 
 test "a block takes one bit more than its size" {
   expect unpack(0b0_1001_0_11) == heap_of("#.#==.")
@@ -75,4 +75,24 @@ test "a request can be far larger than the region" {
   huge = Int.max_value()
   rules = Rules.new(Problem { sizes: [huge], ceiling: huge, policy: :first_fit }, 63)
   expect rules.failing_request(empty) == huge
+}
+
+test "a layout is drawn as its heap is, and cut as its blocks lie" (
+  region: Region,
+  cut: Region,
+  seed: u64,
+) {
+  var rng = random.new(seed)
+  state = random_heap(region, edit rng)
+  if region + state.starts.count_ones() > 64 { return }
+  layout = pack(state)
+  expect unpack(layout) == state
+
+  var drawn = List.filled(region + draw_margin, u8(0))
+  draw(layout, region, edit drawn)
+  expect drawn[..region] == state.picture(region).bytes
+
+  (lower, upper) = cut_at(layout, cut)
+  expect joined(lower, upper) == layout and end_address(lower) <= cut
+  expect upper == empty or (upper & (upper - 1)).trailing_zeros() > cut
 }
