@@ -8,7 +8,7 @@ import ./state_set { Batch, Pile }
 
 // Compares it with the proved checker, and returns their verdict.
 fn compare(problem: Problem, region: Region, cut: Int, states: [Heap]) -> Bool {
-  numbering = Heads.new(problem, cut)
+  numbering = Heads.new(problem.sizes, cut)
   var batch = Batch.new(), pile = Pile.new()
   for state in states { _ = batch.add(numbering, state) }
   pile.add(batch)

@@ -1,8 +1,8 @@
 // Writes a certificate, in the format that README.md describes.
-import ./problem { Move, Problem, Region, sizes_text }
+import ./listing
+import ./problem { Problem, move_text, sizes_text }
+import ./reader { title }
 import ./report { Finding }
-
-pub const title = "safeheap certificate 1"
 
 pub fn opening(problem: Problem) -> Text {
   "{title}\nsizes {sizes_text(problem.sizes)}\nceiling {problem.ceiling}\npolicy {problem.policy.word}\n"
@@ -10,19 +10,13 @@ pub fn opening(problem: Problem) -> Text {
 
 pub const closing = "\nend\n"
 
-// Passes the text to `add` a line at a time, since a closed set can be very large.
+// Passes the text to `add` a page at a time, since a closed set can be very large.
 pub fn write_finding<E>(finding: Finding, add: fn([u8]) fails E) {
   region = finding.region
   match finding.evidence {
     :safe(states) => {
       add("\nregion {region} safe\n")
-      var line = List<u8>()
-      for state in states {
-        line.clear()
-        state.draw(region, edit line)
-        line.push('\n')
-        add(line)
-      }
+      listing.write_states(states, region, add: add)
     }
     :unsafe(example) => {
       add("\nregion {region} unsafe\n")
@@ -30,12 +24,5 @@ pub fn write_finding<E>(finding: Finding, add: fn([u8]) fails E) {
       add("cannot allocate {example.request}\n")
     }
     :undecided(budget) => add("\nregion {region} undecided at {budget}\n")
-  }
-}
-
-pub fn move_text(move: Move) -> Text {
-  match move {
-    :allocate(size) => "allocate {size}"
-    :free(address) => "free at {address}"
   }
 }

@@ -175,7 +175,7 @@ fn number_side(classes: [List<Layout>], parity: Int, cut: Int) -> Side {
 }
 
 // Fills the lanes that have no column. No layout has an odd number of ones.
-const unused: Layout = 1
+pub const unused: Layout = 1
 
 fn Columns.tabulate(edit self, parity: Int, ceiling: ByteCount) {
   var frees = @sides[parity].frees.take(), placements = List<List<Placement>>()

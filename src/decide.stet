@@ -8,8 +8,8 @@ import ./search { Budget, Searcher }
 pub fn decide(edit searcher: Searcher, region: Region, budget: Budget) -> Finding {
   Finding {
     region,
-    evidence: match searcher.explore(region, budget) {
-      :closed(layouts) => :safe(layouts.map(found => layout.unpack(found)))
+    evidence: match take searcher.explore(region, budget) {
+      :closed(states) => :safe(states)
       :failing(path, request) => :unsafe(Counterexample { steps: steps_along(path), request })
       :over_budget => :undecided(budget)
     },

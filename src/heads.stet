@@ -1,7 +1,7 @@
 // The checker cuts a heap at an address. The blocks that lie wholly below the cut are its head, and
 // the others are its tail. Every head that could be drawn has a number, whatever its blocks' sizes.
 import ./heap { Heap }
-import ./problem { Problem, Region }
+import ./problem { ByteCount, Region }
 
 pub const max_cut = 12
 
@@ -27,13 +27,13 @@ pub fn cut_for(region: Region, state_count: Int) -> Int {
   cut
 }
 
-pub fn Heads.new(problem: Problem, cut: Int) -> Heads {
+pub fn Heads.new(sizes: [ByteCount], cut: Int) -> Heads {
   require 0 <= cut <= max_cut
 
   // The second half is for the heads that have a block of some other size.
   half = (cut + 1) * (cut + 1)
   var classes = List.filled(2 * half, List<Heap>())
-  is_listed = List.filled_by(cut + 1, size => size > 0 and problem.sizes.has(size))
+  is_listed = List.filled_by(cut + 1, size => size > 0 and sizes.has(size))
   each_head(heap.empty, 0, cut, is_listed, false, (head, is_foreign) => {
     classes[Int(is_foreign) * half + head.live_bytes() * (cut + 1) + head.starts.count_ones()].push(
       head

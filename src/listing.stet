@@ -18,34 +18,26 @@ type Listing { region: Region, head_layouts: List<Layout>, runs: List<Run> }
 
 data Sheet { layouts: List<Layout> = [], text: List<u8> = [], size: Size = 0 }
 
-// While one batch of pages is being passed to `add`, the other cores draw the next.
-const batch_size = 12
+// How many pages are drawn at a time, on all cores.
+const batch_size = 16
 
 // Every layout has to fit in a word. A page has about `page_size` states.
 pub fn write_states<E>(
   set: StateSet,
   region: Region,
   page_size: Int = 8192,
-  add: nonblocking fn([u8]) fails E,
+  add: fn([u8]) fails E,
 ) {
   head_layouts = parallel.map(set.heads.heaps, head => layout.pack(head))
   runs = runs_of(set, head_layouts)
   listing = Listing { region, head_layouts, runs }
   pages = pages_of(listing.runs, page_size)
 
-  var drawn = List<Sheet>(), spare = List<Sheet>()
+  var sheets = List.filled(batch_size, Sheet {})
   for batch in pages.chunks(batch_size) {
-    spare.grow_to(batch.size, Sheet {})
-    spare.truncate(batch.size)
-    _ = parallel.both_complete(
-      () => for sheet in drawn { add(sheet.text[..sheet.size]) },
-      () => spare.parallel_each((n, edit sheet) => listing.draw(batch[n], edit sheet)),
-    )
-
-    swap(edit drawn, edit spare)
+    sheets[..batch.size].parallel_each((n, edit sheet) => listing.draw(batch[n], edit sheet))
+    for sheet in sheets[..batch.size] { add(sheet.text[..sheet.size]) }
   }
-
-  for sheet in drawn { add(sheet.text[..sheet.size]) }
 }
 
 inline fn blocks_in(group: Group, head_layouts: [Layout]) -> Int {

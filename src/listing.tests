@@ -2,11 +2,10 @@ import random
 import ./heads { Heads }
 import ./heap { Heap }
 import ./pictures { heaps_of, random_heap }
-import ./problem { Problem }
 import ./state_set { Batch, Pile }
 
 fn compare_with_sorting(states: [Heap], region: Region, cut: Int, page_size: Int) {
-  numbering = Heads.new(Problem { sizes: [1, 2], ceiling: 9, policy: :first_fit }, cut)
+  numbering = Heads.new([1, 2], cut)
   var batch = Batch.new(), pile = Pile.new(), written = List<u8>()
   for state in states { _ = batch.add(numbering, state) }
   pile.add(batch)

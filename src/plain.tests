@@ -3,7 +3,24 @@
 import ./layout { Layout, Rules }
 import ./search { Budget, Result }
 
-pub fn explore(rules: Rules, budget: Budget) -> Result {
+// A `Result` that can be compared. Its layouts are in ascending order.
+pub type Answer =
+  | closed(layouts: List<Layout>)
+  | failing(path: List<Layout>, request: Int)
+  | over_budget
+
+pub fn answer_of(result: Result) -> Answer {
+  match result {
+    :closed(states) => {
+      expect states.listed_count == states.list().size
+      :closed(states.list().map(state => layout.pack(state)).sorted())
+    }
+    :failing(path, request) => :failing(path, request)
+    :over_budget => :over_budget
+  }
+}
+
+pub fn explore(rules: Rules, budget: Budget) -> Answer {
   var least_parents = Map.of_pairs([(layout.empty, layout.empty)])
   var level: List<Layout> = [layout.empty]
   while not level.is_empty() {

@@ -29,3 +29,10 @@ pub fn parse_sizes(text: Str) -> List<ByteCount>? {
 
 // A block is freed by the address of its first byte.
 pub type Move = allocate(size: ByteCount) | free(address: Int)
+
+pub fn move_text(move: Move) -> Text {
+  match move {
+    :allocate(size) => "allocate {size}"
+    :free(address) => "free at {address}"
+  }
+}

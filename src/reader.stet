@@ -1,15 +1,22 @@
 // Reads a certificate a region at a time, so that only one closed set is ever in memory.
 import io
-import ./certificate
 import ./heap { Heap }
 import ./problem { ByteCount, Move, Policy, Problem, Region, parse_sizes }
 import ./replay { Counterexample, Step }
 import ./report { Evidence, Finding }
+import ./state_set { StateSet }
+
+pub const title = "safeheap certificate 1"
 
 pub data Malformed { line_number: Int, expected: Text }
 
 // `line` is the next line that isn't empty, or none at the end of the input.
-pub type Reader { input: io.Reader, line: List<u8>? = none, line_number: Int = 0 }
+pub type Reader {
+  input: io.Reader,
+  line: List<u8>? = none,
+  line_number: Int = 0,
+  pub readonly listed: List<Heap> = [],
+}
 
 type Heading = safe | unsafe | undecided(budget: Int)
 
@@ -20,7 +27,7 @@ pub fn Reader.new(take input: io.Reader) -> Reader {
 }
 
 pub fn Reader.read_problem(edit self) -> Problem {
-  if not @skip(certificate.title) { fail @malformed("\"{certificate.title}\"") }
+  if not @skip(title) { fail @malformed("\"{title}\"") }
   sizes = @parse_line(text => parse_sizes(try text.strip_prefix("sizes ")))
     else fail @malformed(`"sizes" and a list, such as 1,2`)
   ceiling = @parse_line(text => positive_after("ceiling ", text))
@@ -30,11 +37,14 @@ pub fn Reader.read_problem(edit self) -> Problem {
   Problem { sizes, ceiling, policy }
 }
 
-pub fn Reader.read_finding(edit self) -> Finding {
+pub fn Reader.read_finding(edit self, problem: Problem) -> Finding {
   (region, heading) = @parse_line(text => parse_heading(text))
     else fail @malformed(`"region", its size and a verdict`)
   evidence: Evidence = match heading {
-    :safe => :safe(@read_states(region))
+    :safe => {
+      @listed = @read_states(region)
+      :safe(StateSet.of(problem, region, @listed))
+    }
     :unsafe => :unsafe(@read_counterexample(region))
     :undecided(budget) => :undecided(budget)
   }

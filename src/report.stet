@@ -1,11 +1,12 @@
 // What's been established about a problem. A verdict gets here only by passing the checker, whether
 // its evidence came straight from the search or from a certificate.
+import ./bulk_closure
 import ./closure { is_safe }
-import ./heap { Heap }
 import ./problem { Problem, Region }
 import ./replay { Counterexample }
+import ./state_set { StateSet }
 
-pub type Evidence = safe(states: List<Heap>) | unsafe(Counterexample) | undecided(budget: Int)
+pub type Evidence = safe(states: StateSet) | unsafe(Counterexample) | undecided(budget: Int)
 
 pub data Finding { region: Region, evidence: Evidence }
 
@@ -14,7 +15,7 @@ pub type Verdict = safe(state_count: Int) | unsafe(move_count: Int) | undecided(
 pub type Report { pub readonly problem: Problem, pub readonly verdicts: Map<Region, Verdict> }
   claim every region, verdict in @verdicts { is_true(@problem, region, verdict) }
 
-pub type Rejection = repeated | not_closed(closure.Flaw) | no_replay(replay.Flaw)
+pub type Rejection = repeated | not_closed | no_replay(replay.Flaw)
 
 pub fn Report.new(take problem: Problem) -> Report { Report { problem, verdicts: Map() } }
 
@@ -24,14 +25,14 @@ pub fn Report.add(edit self, finding: Finding) {
     @verdicts.get(finding.region) == verdict_of(finding.evidence)
   }
 
-  claim if succeeds and finding.evidence is :safe(states) {
-    closure.is_closed(@problem, finding.region, states)
+  tested claim if succeeds and finding.evidence is :safe(states) {
+    closure.is_closed(@problem, finding.region, states.list())
   }
 
   if @verdicts.has(finding.region) { fail Rejection.repeated }
   match finding.evidence {
-    :safe(states) => closure.check(@problem, finding.region, states) catch flaw {
-      fail Rejection.not_closed(flaw)
+    :safe(states) => if not bulk_closure.is_closed(@problem, finding.region, states) {
+      fail Rejection.not_closed
     }
     :unsafe(example) => replay.check(@problem, finding.region, example) catch flaw {
       fail Rejection.no_replay(flaw)
@@ -44,7 +45,7 @@ pub fn Report.add(edit self, finding: Finding) {
 
 fn verdict_of(evidence: Evidence) -> Verdict {
   match evidence {
-    :safe(states) => :safe(states.size)
+    :safe(states) => :safe(states.listed_count)
     :unsafe(example) => :unsafe(example.steps.size + 1)
     :undecided(budget) => :undecided(budget)
   }

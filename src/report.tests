@@ -6,7 +6,9 @@ fn twos() -> Report {
 
 const too_small = Finding { region: 1, evidence: :unsafe(Counterexample { steps: [], request: 2 }) }
 
-fn just_enough() -> Finding { Finding { region: 2, evidence: :safe(heaps_of(".. #=")) } }
+fn just_enough() -> Finding {
+  Finding { region: 2, evidence: :safe(StateSet.of(twos().problem, 2, heaps_of(".. #="))) }
+}
 
 test "a safe region is the smallest once every smaller one has failed" {
   var report = twos()
@@ -37,7 +39,11 @@ test "an undecided region leaves the smallest open" {
 
 test "wrong evidence gives no verdict" {
   var report = twos()
-  expect report.add(Finding { region: 1, evidence: :safe(heaps_of(".")) }) fails :not_closed(_)
+  expect report.add(Finding {
+    region: 1,
+    evidence: :safe(StateSet.of(report.problem, 1, heaps_of("."))),
+  }) fails :not_closed
+
   expect report.add(Finding { ..too_small, region: 2 }) fails :no_replay(_)
   expect report.verdicts.is_empty()
 }

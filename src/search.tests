@@ -3,9 +3,9 @@ import ./pictures { heap_of }
 import ./plain
 import ./problem { Policy }
 
-fn explore(problem: Problem, region: Region, budget: Budget) -> Result {
+fn explore(problem: Problem, region: Region, budget: Budget) -> plain.Answer {
   var searcher = Searcher.new(problem)
-  searcher.explore(region, budget)
+  plain.answer_of(searcher.explore(region, budget))
 }
 
 fn compare_with_model(problem: Problem, region: Region) {
@@ -75,7 +75,8 @@ fn compare_with_plain(
   grid = Grid.new(rules, columns)
   var search = Search.new(grid, shard_count)
   tuning = Tuning { shard_count, max_rows: Int.max_value(), large_level: 0, slack: 0 }
-  expect search.run(grid, budget, tuning) == plain.explore(rules, budget)
+  expect search.run(grid, budget, tuning).map(result => plain.answer_of(result))
+    == plain.explore(rules, budget)
 }
 
 test "wherever it cuts, it gives the plain search's layouts or its very path" (
@@ -113,6 +114,7 @@ test "a searcher's earlier regions don't change its answers" {
   problem = Problem { sizes: [1, 2, 4], ceiling: 6, policy: each(Policy.all) }
   var searcher = Searcher.new(problem)
   for region in 1..=14 {
-    expect searcher.explore(region, 9999) == plain.explore(Rules.new(problem, region), 9999)
+    expect plain.answer_of(searcher.explore(region, 9999))
+      == plain.explore(Rules.new(problem, region), 9999)
   }
 }

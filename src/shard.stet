@@ -218,15 +218,9 @@ pub fn Shard.has_seen(self, number: Int, parity: Int, column: bundle.Item) -> Bo
   @records[number].seen[parity].any(each => bundle.holds(each, column))
 }
 
-pub fn Shard.each_seen(self, grid: Grid, visit: fn(Layout)) {
+// Calls `visit` with each row, a side, and the columns of that side that the row has seen.
+pub inline fn Shard.each_seen(self, visit: fn(Layout, Int, [Bundle])) {
   for record in @records {
-    for parity, side in grid.columns.sides {
-      for each in record.seen[parity] {
-        bundle.each_item(
-          each,
-          column => visit(layout.joined(side.layouts[column], record.row.blocks)),
-        )
-      }
-    }
+    for parity, bundles in record.seen { visit(record.row.blocks, parity, bundles) }
   }
 }

@@ -14,7 +14,7 @@ pub type StateSet {
 }
 
 pub fn StateSet.of(problem: Problem, region: Region, states: [Heap]) -> StateSet {
-  numbering = Heads.new(problem, heads.cut_for(region, states.size))
+  numbering = Heads.new(problem.sizes, heads.cut_for(region, states.size))
   var batch = Batch.new(), pile = Pile {}
   for state in states { _ = batch.add(numbering, state) }
   pile.add(batch)

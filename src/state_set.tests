@@ -1,10 +1,8 @@
 import random
 import ./pictures { heap_of, random_heap }
 
-const ones_and_twos = Problem { sizes: [1, 2], ceiling: 9, policy: :first_fit }
-
 test "a block that crosses the cut belongs to the tail" {
-  numbering = Heads.new(ones_and_twos, 4)
+  numbering = Heads.new([1, 2], 4)
   (picture, head, tail) = each(
     ("#.#=#.", "#.#=..", "....#."),
     ("#..#=.", "#.....", "...#=."),
@@ -22,7 +20,7 @@ test "a set has just the heaps that were added, whatever the cut" (
   seed: u64,
 ) {
   var rng = random.new(seed)
-  numbering = Heads.new(ones_and_twos, min(cut % 9, region))
+  numbering = Heads.new([1, 2], min(cut % 9, region))
   var pile = Pile.new(), added = List<Heap>()
   for _ in 0..3 {
     var batch = Batch.new()
@@ -50,7 +48,7 @@ test "a set has just the heaps that were added, whatever the cut" (
 test "no heap is lost at the highest cut, or when entries take each other's places" {
   var rng = random.new(1)
   states = List.filled_by(10_000, _ => random_heap(20, edit rng))
-  numbering = Heads.new(ones_and_twos, heads.cut_for(20, Int.max_value()))
+  numbering = Heads.new([1, 2], heads.cut_for(20, Int.max_value()))
   var batch = Batch.new(), pile = Pile.new()
   for state in states + states { _ = batch.add(numbering, state) }
   pile.add(batch)
