@@ -1,5 +1,5 @@
-// Checks a whole certificate. Nothing that this module imports is part of the search.
-import io
+// Checks a whole certificate, on standard input if there's no path. Nothing that this module
+// imports is part of the search.
 import ./closure
 import ./heap { Heap }
 import ./problem { Problem, Region, move_text }
@@ -8,9 +8,9 @@ import ./report { Report }
 
 pub data Rejected { message: Text }
 
-pub fn audit(take input: io.Reader) -> Report {
+pub fn audit(path: Path?) -> Report {
   {
-    var source = Reader.new(input)
+    var source = Reader.open(path)
     var report = Report.new(source.read_problem())
     loop {
       finding = source.read_finding(report.problem)
@@ -18,7 +18,10 @@ pub fn audit(take input: io.Reader) -> Report {
         reason: Text = match rejection {
           :repeated => "it appears twice"
           :no_replay(flaw) => "move {flaw.move_number} {flaw.reason.message}"
-          :not_closed => first_flaw(report.problem, finding.region, source.listed)
+          :not_closed => {
+            :safe(set) = finding.evidence else panic("only a set can fail to be closed")
+            first_flaw(report.problem, finding.region, source.states_as_listed(set, finding.region))
+          }
         }
 
         fail Rejected { message: "region {finding.region}: {reason}" }
@@ -42,5 +45,5 @@ fn first_flaw(problem: Problem, region: Region, states: [Heap]) -> Text {
     }
   }
 
-  panic("the two checkers disagree")
+  "its states changed while they were being read"
 }

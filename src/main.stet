@@ -103,7 +103,7 @@ fn sweep(
 }
 
 fn run_check(path: Path?) -> u8 {
-  report = audit(io.reader_or_stdin(path)) catch e {
+  report = audit(path) catch e {
     return match e {
       Rejected(rejected) => complain(:rejected, "rejected: {rejected.message}")
       io.Error(reason) => complain(:unusable, "{reason}")

@@ -1,29 +1,54 @@
 // Reads a certificate a region at a time, so that only one closed set is ever in memory.
+import cores
 import io
+import ./heads { Heads }
 import ./heap { Heap }
 import ./problem { ByteCount, Move, Policy, Problem, Region, parse_sizes }
 import ./replay { Counterexample, Step }
 import ./report { Evidence, Finding }
-import ./state_set { StateSet }
+import ./state_lines
+import ./state_set { Batch, Pile, StateSet }
 
 pub const title = "safeheap certificate 1"
 
 pub data Malformed { line_number: Int, expected: Text }
 
-// `line` is the next line that isn't empty, or none at the end of the input.
+// `line` is the next line that isn't empty, or none at the end of the input, and it begins at
+// `line_start`. `file` is the input too, if it's a large file, so that several cores can read it.
 pub type Reader {
   input: io.Reader,
+  file: io.File?,
+  batch_bytes: Int,
   line: List<u8>? = none,
+  line_start: Int = 0,
   line_number: Int = 0,
-  pub readonly listed: List<Heap> = [],
+  listed: Listed = :kept([]),
 }
+
+// How to get the last set's states back in their order. That's only needed to explain a rejection,
+// so a file is read again.
+type Listed = kept(List<Receipted>) | in_file(from: Int)
+
+data Receipted { batch: Batch, receipts: List<u32> }
 
 type Heading = safe | unsafe | undecided(budget: Int)
 
-pub fn Reader.new(take input: io.Reader) -> Reader {
-  var reader = Reader { input }
+// Reads standard input if there's no path. A batch of states is about `batch_bytes` of text.
+pub fn Reader.open(path: Path?, batch_bytes: Int = 2 << 20) -> Reader {
+  require batch_bytes >= state_lines.line_room
+
+  // If that fails, so does opening it as a stream, which says why.
+  file = large_file(path, batch_bytes / 8) catch _ { none }
+  input = if file is some(opened) { opened.reader() } else { io.reader_or_stdin(path) }
+  var reader = Reader { input, file, batch_bytes }
   reader.advance()
   reader
+}
+
+fn large_file(path: Path?, least_size: Int) -> io.File? {
+  name = path else return io.open_stdin()
+  stat = try io.stat(name)
+  if stat.kind is :file and stat.size >= least_size { io.open(name) } else { none }
 }
 
 pub fn Reader.read_problem(edit self) -> Problem {
@@ -41,10 +66,7 @@ pub fn Reader.read_finding(edit self, problem: Problem) -> Finding {
   (region, heading) = @parse_line(text => parse_heading(text))
     else fail @malformed(`"region", its size and a verdict`)
   evidence: Evidence = match heading {
-    :safe => {
-      @listed = @read_states(region)
-      :safe(StateSet.of(problem, region, @listed))
-    }
+    :safe => :safe(@read_states(problem, region))
     :unsafe => :unsafe(@read_counterexample(region))
     :undecided(budget) => :undecided(budget)
   }
@@ -60,14 +82,116 @@ pub fn Reader.read_end(edit self) -> Bool {
   true
 }
 
-fn Reader.read_states(edit self, region: Region) -> List<Heap> {
-  var states = List<Heap>()
-  while @line is some(line) and not (@is_at("region ") or @is_at("end")) {
-    states.push(
-      Heap.from_picture(line, region)
-        else fail @malformed("a heap of {region.with_noun("byte", "bytes")}")
-    )
+// Lines that are just a picture and LF are read in bulk, and any other by itself.
+fn Reader.read_states(edit self, problem: Problem, region: Region) -> StateSet {
+  numbering = Heads.new(problem.sizes, heads.cut_for(region, @most_states(region)))
+  @listed = if @file is none { :kept([]) } else { :in_file(@line_start) }
+  var pile = Pile.new(), current = Receipted { batch: Batch.new(), receipts: [] }
+  while @next_state(region) is some(state) {
+    current.receipts.push(u32(current.batch.add(numbering, state)))
+    var streak = 0
+    loop {
+      if current.batch.count * (region + 1) >= @batch_bytes {
+        pile.add(current.batch)
+        full = replace(edit current, Receipted { batch: Batch.new(), receipts: [] })
+        if edit @listed is :kept(batches) { batches.push(full) }
+      }
+
+      _ = @input.fill(state_lines.line_room)
+      count = state_lines.scan(@input.buffered(), region, found => {
+        current.receipts.push(u32(current.batch.add(numbering, found)))
+      })
+
+      if count == 0 { break }
+      @input.skip(count * (region + 1))
+      @line_number += count
+      streak += count * (region + 1)
+      if streak >= @batch_bytes / 8 and @file is not none {
+        pile = @read_on_all_cores(pile, numbering, region)
+        streak = 0
+      }
+    }
+
     @advance()
+  }
+
+  pile.add(current.batch)
+  if edit @listed is :kept(batches) { batches.push(current) }
+  pile.into_set(numbering)
+}
+
+// It's only for choosing a cut, so it needn't be exact.
+fn Reader.most_states(edit self, region: Region) -> Int {
+  _ = @input.fill(1 << 16)
+  bytes = @input.buffered().find('e') else @input.size() else Int.max_value()
+  bytes / (region + 1)
+}
+
+// Returns the heap on the current line, or none if the set has ended.
+fn Reader.next_state(self, region: Region) -> Heap? {
+  line = try @line
+  if @is_at("region ") or @is_at("end") { return none }
+  Heap.from_picture(line, region)
+    else fail @malformed("a heap of {region.with_noun("byte", "bytes")}")
+}
+
+// Goes as far as the lines can be read in bulk. They all have one length, so each core knows where
+// its own begin, and what lies beyond the first odd line is thrown away. Each round is twice as
+// long as the last, which keeps that waste in proportion.
+fn Reader.read_on_all_cores(edit self, take pile: Pile, numbering: Heads, region: Region) -> Pile {
+  var progress = Progress { pile }, batch_count = 4
+  file = @file else panic("only a file is read on all cores")
+  (start, end) = (@input.position(), @input.end)
+  lines = @batch_bytes / (region + 1)
+  while progress.is_unbroken {
+    offsets =
+      List.filled_by(batch_count, n => start + (progress.line_count + n * lines) * (region + 1))
+    progress = cores.fold(
+      offsets,
+      :in_order,
+      progress,
+      offset => state_lines.read_batch(
+        file,
+        offset,
+        min(offset + lines * (region + 1), end),
+        region,
+        numbering,
+      ),
+      (edit so_far, take batch) => {
+        if not so_far.is_unbroken { return }
+        so_far.pile.add(batch)
+        so_far.line_count += batch.count
+        so_far.is_unbroken = batch.count == lines
+      },
+    )
+
+    batch_count *= 2
+  }
+
+  _ = @input.seek(start + progress.line_count * (region + 1))
+  @line_number += progress.line_count
+  progress.pile
+}
+
+data Progress { pile: Pile, line_count: Int = 0, is_unbroken: Bool = true }
+
+// Returns the states of the set that was just read, in the certificate's order. Nothing more can be
+// read after this.
+pub fn Reader.states_as_listed(edit self, set: StateSet, region: Region) -> List<Heap> {
+  var states = List<Heap>()
+  states.reserve(set.listed_count)
+  match replace(edit @listed, :kept([])) {
+    :kept(batches) => for each in take batches {
+      for receipt in each.receipts { states.push(each.batch.heap_for(set.heads, receipt)) }
+    }
+    :in_file(from) => {
+      _ = @input.seek(from)
+      @advance()
+      while @next_state(region) is some(state) {
+        states.push(state)
+        @advance()
+      }
+    }
   }
 
   states
@@ -124,6 +248,7 @@ fn Reader.is_at(self, prefix: Str) -> Bool { @line is some(line) and line.starts
 
 fn Reader.advance(edit self) {
   loop {
+    @line_start = @input.position()
     @line = @input.read_line()
     @line_number += 1
     if not (@line is some(line) and line.is_empty()) { return }
