@@ -1,28 +1,90 @@
 // Writes a certificate, in the format that README.md describes.
-import ./listing
+import file_changes { Writer }
+import io
+import parallel
+import ./listing { Listing }
 import ./problem { Problem, move_text, sizes_text }
 import ./reader { title }
 import ./report { Finding }
 
-pub fn opening(problem: Problem) -> Text {
+// Saves or prints a certificate as `io.save_or_print` would, with each finding that `fill` passes
+// to the function that it's given.
+pub fn save_or_print(
+  out: Path?,
+  problem: Problem,
+  fill: fn(fn(Finding) fails io.Error) fails io.Error,
+) {
+  // A Writer is quicker, since one core can write while the others draw. But it refuses a pipe or a
+  // device, so those are left to `io.save_or_print`, as is any file that can't be begun.
+  var has_begun = false
+  if out is some(path) {
+    file_changes.save_by_writer(path, (edit writer) => {
+      has_begun = true
+      writer.add(opening(problem))
+      fill(finding => save_finding(finding, edit writer))
+      writer.add(closing)
+    }) catch e {
+      if has_begun { fail e }
+    }
+  }
+
+  if has_begun { return }
+  io.save_or_print(out, add => {
+    add(opening(problem))
+    fill(finding => print_finding(finding, add))
+    add(closing)
+  })
+}
+
+fn opening(problem: Problem) -> Text {
   "{title}\nsizes {sizes_text(problem.sizes)}\nceiling {problem.ceiling}\npolicy {problem.policy.word}\n"
 }
 
-pub const closing = "\nend\n"
+const closing = "\nend\n"
 
-// Passes the text to `add` a page at a time, since a closed set can be very large.
-pub fn write_finding<E>(finding: Finding, add: fn([u8]) fails E) {
+// How many pages are drawn at a time.
+const batch_size = 24
+
+// A `cores.fold` would be simpler, but under one the file doesn't start on its way to the disk
+// until the final sync.
+pub fn save_finding(finding: Finding, edit writer: Writer) {
+  writer.add(text_without_states(finding))
+  :safe(states) = finding.evidence else return
+  listing = Listing.of(states, finding.region)
+  var drawn = List<List<u8>>()
+  for batch in listing.pages.chunks(batch_size) {
+    (_, next) = parallel.both_complete(
+      () => for text in drawn { writer.add(text) },
+      () => parallel.map(batch, page => listing.draw(page)),
+    )
+
+    drawn = next
+  }
+
+  for text in drawn { writer.add(text) }
+}
+
+pub fn print_finding(finding: Finding, add: fn([u8]) fails io.Error) {
+  add(text_without_states(finding))
+  :safe(states) = finding.evidence else return
+  listing = Listing.of(states, finding.region)
+  for batch in listing.pages.chunks(batch_size) {
+    for text in parallel.map(batch, page => listing.draw(page)) { add(text) }
+  }
+}
+
+fn text_without_states(finding: Finding) -> Text {
   region = finding.region
   match finding.evidence {
-    :safe(states) => {
-      add("\nregion {region} safe\n")
-      listing.write_states(states, region, add: add)
-    }
+    :safe(_) => "\nregion {region} safe\n"
     :unsafe(example) => {
-      add("\nregion {region} unsafe\n")
-      for step in example.steps { add("{step.after.picture(region)} {move_text(step.move)}\n") }
-      add("cannot allocate {example.request}\n")
+      var text = "\nregion {region} unsafe\n"
+      for step in example.steps {
+        text.add("{step.after.picture(region)} {move_text(step.move)}\n")
+      }
+
+      text + "cannot allocate {example.request}\n"
     }
-    :undecided(budget) => add("\nregion {region} undecided at {budget}\n")
+    :undecided(budget) => "\nregion {region} undecided at {budget}\n"
   }
 }

@@ -250,43 +250,6 @@ pub fn pack(unpacked: Heap) -> Layout {
   packed
 }
 
-// How many bytes `draw` may write to, beyond the region's.
-pub const draw_margin = 8
-
-// Draws what `Heap.draw` would, eight bits at a time, and may overwrite the margin after it.
-pub inline fn draw(layout: Layout, region: Region, edit out: [u8]) {
-  var bits = layout, is_inside = 0, at = 0
-  while at < region {
-    piece = pieces[is_inside + Int(bits & 0xff)]
-    out.store_le64(at, piece.symbols)
-    at += piece.size
-    is_inside ^= (u8.wrap(bits).count_ones() & 1) << 8
-    bits >>= 8
-  }
-}
-
-data Piece { symbols: u64, size: u8 }
-
-// What each byte of a layout looks like, and then the same for one that begins inside a block.
-const pieces: [Piece; 512] = {
-  var all = [Piece { symbols: 0, size: 0 }; 512]
-  for index, edit piece in all {
-    var is_inside = index >= 256
-    for bit in 0..8 {
-      is_one = (index >> bit) & 1 == 1
-      if not (is_one and is_inside) {
-        symbol: u8 = if is_one { '#' } else if is_inside { '=' } else { '.' }
-        piece.symbols |= u64(symbol) << (8 * Int(piece.size))
-        piece.size += 1
-      }
-
-      is_inside = is_inside != is_one
-    }
-  }
-
-  all
-}
-
 inline fn lowest_bit(bits: u64) -> u64 { bits & (0 -% bits) }
 
 // Spreads layouts evenly over the numbers below `count`.

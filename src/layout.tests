@@ -77,7 +77,7 @@ test "a request can be far larger than the region" {
   expect rules.failing_request(empty) == huge
 }
 
-test "a layout is drawn as its heap is, and cut as its blocks lie" (
+test "a layout unpacks to the heap that it was packed from, and is cut as its blocks lie" (
   region: Region,
   cut: Region,
   seed: u64,
@@ -87,10 +87,6 @@ test "a layout is drawn as its heap is, and cut as its blocks lie" (
   if region + state.starts.count_ones() > 64 { return }
   layout = pack(state)
   expect unpack(layout) == state
-
-  var drawn = List.filled(region + draw_margin, u8(0))
-  draw(layout, region, edit drawn)
-  expect drawn[..region] == state.picture(region).bytes
 
   (lower, upper) = cut_at(layout, cut)
   expect joined(lower, upper) == layout and end_address(lower) <= cut

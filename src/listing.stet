@@ -2,6 +2,7 @@
 // a list of them all.
 import parallel
 import sorted/numbers
+import ./drawing
 import ./heads { group_size }
 import ./layout { Layout }
 import ./problem { Region }
@@ -12,32 +13,21 @@ import ./state_set { Group, StateSet }
 data Run { tail: Layout, last: Layout, groups: [Group], blocks: u8, count: u32 }
 
 // A page has the layouts in `first..=last`, which are all in these runs.
-data Page { first: Layout, last: Layout, earlier_runs: List<Int>, from_run: Int, to_run: Int }
+pub data Page { first: Layout, last: Layout, earlier_runs: List<Int>, from_run: Int, to_run: Int }
 
-type Listing { region: Region, head_layouts: List<Layout>, runs: List<Run> }
-
-data Sheet { layouts: List<Layout> = [], text: List<u8> = [], size: Size = 0 }
-
-// How many pages are drawn at a time, on all cores.
-const batch_size = 16
+pub type Listing {
+  region: Region,
+  head_layouts: List<Layout>,
+  runs: List<Run>,
+  pub readonly pages: List<Page>,
+}
 
 // Every layout has to fit in a word. A page has about `page_size` states.
-pub fn write_states<E>(
-  set: StateSet,
-  region: Region,
-  page_size: Int = 8192,
-  add: fn([u8]) fails E,
-) {
+pub fn Listing.of(set: StateSet, region: Region, page_size: Int = 4000) -> Listing {
   head_layouts = parallel.map(set.heads.heaps, head => layout.pack(head))
   runs = runs_of(set, head_layouts)
-  listing = Listing { region, head_layouts, runs }
-  pages = pages_of(listing.runs, page_size)
-
-  var sheets = List.filled(batch_size, Sheet {})
-  for batch in pages.chunks(batch_size) {
-    sheets[..batch.size].parallel_each((n, edit sheet) => listing.draw(batch[n], edit sheet))
-    for sheet in sheets[..batch.size] { add(sheet.text[..sheet.size]) }
-  }
+  pages = pages_of(runs, page_size)
+  Listing { region, head_layouts, runs, pages }
 }
 
 inline fn blocks_in(group: Group, head_layouts: [Layout]) -> Int {
@@ -94,21 +84,16 @@ fn pages_of(runs: [Run], page_size: Int) -> List<Page> {
   pages
 }
 
-simd fn Listing.draw(self, page: Page, edit sheet: Sheet) {
-  sheet.layouts.clear()
-  for index in page.earlier_runs { @collect(@runs[index], page, edit sheet.layouts) }
-  for run in @runs[page.from_run..page.to_run] { @collect(run, page, edit sheet.layouts) }
-  numbers.sort_u64s(edit sheet.layouts)
-
-  width = @region + 1
-  sheet.size = sheet.layouts.size * width
-  sheet.text.grow_to(sheet.size + layout.draw_margin, 0)
-  edit text = sheet.text[..]
-  for n, found in sheet.layouts {
-    edit line = text[n * width..]
-    layout.draw(found, @region, edit line)
-    line[@region] = '\n'
-  }
+pub simd fn Listing.draw(self, page: Page) -> List<u8> {
+  var layouts = List<Layout>()
+  layouts.reserve(
+    page.earlier_runs.sum(index => Int(@runs[index].count))
+      + @runs[page.from_run..page.to_run].sum(run => Int(run.count))
+  )
+  for index in page.earlier_runs { @collect(@runs[index], page, edit layouts) }
+  for run in @runs[page.from_run..page.to_run] { @collect(run, page, edit layouts) }
+  numbers.sort_u64s(edit layouts)
+  drawing.draw_lines(layouts, @region)
 }
 
 // Appends the run's layouts that are on the page.

@@ -6,10 +6,12 @@ import ./state_set { Batch, Pile }
 
 fn compare_with_sorting(states: [Heap], region: Region, cut: Int, page_size: Int) {
   numbering = Heads.new([1, 2], cut)
-  var batch = Batch.new(), pile = Pile.new(), written = List<u8>()
+  var batch = Batch.new(), pile = Pile.new()
   for state in states { _ = batch.add(numbering, state) }
   pile.add(batch)
-  write_states(pile.into_set(numbering), region, page_size, text => written.extend(text))
+  set = pile.into_set(numbering)
+  listing = Listing.of(set, region, page_size)
+  written = listing.pages.flat_map(page => listing.draw(page))
 
   in_order = Set.of(states).keys().sorted_by(state => layout.pack(state))
   expect written.utf8() == in_order.map(state => state.picture(region) + "\n").join("")

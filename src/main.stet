@@ -9,7 +9,7 @@ import ./certificate
 import ./decide { decide }
 import ./layout
 import ./problem { ByteCount, Policy, Problem, Region }
-import ./report { Report }
+import ./report { Finding, Report }
 import ./search { Budget, Searcher }
 
 // Finds how much memory a placement policy needs, by exploring every state of a tiny heap.
@@ -60,6 +60,10 @@ fn main() -> u8 {
 }
 
 fn run_search(options: SearchOptions, out: Path?) -> u8 {
+  // No evidence is written until the checker has accepted it.
+  claim before certificate.save_finding(written, _) { Report.add(_, written) returned _ }
+  claim before certificate.print_finding(written, _) { Report.add(_, written) returned _ }
+
   question = Problem { sizes: options.sizes.list, ceiling: options.ceiling, policy: options.policy }
   largest = layout.largest_region(question)
   too_wide =
@@ -67,10 +71,8 @@ fn run_search(options: SearchOptions, out: Path?) -> u8 {
   if (options.to else options.from) > largest { return complain(:unusable, too_wide) }
 
   var report = Report.new(question), is_cut_off = false
-  io.save_or_print(out, add => {
-    add(certificate.opening(question))
-    is_cut_off = sweep(edit report, options, largest, add)
-    add(certificate.closing)
+  certificate.save_or_print(out, question, write => {
+    is_cut_off = sweep(edit report, options, largest, write)
   }) catch e {
     return complain(:unusable, "the certificate wasn't written: {e}")
   }
@@ -86,16 +88,13 @@ fn sweep(
   edit report: Report,
   options: SearchOptions,
   largest: Region,
-  add: fn([u8]) fails io.Error,
+  write: fn(Finding) fails io.Error,
 ) -> Bool {
-  // No evidence is written until the checker has accepted it.
-  claim before certificate.write_finding(written, _) { Report.add(_, written) returned _ }
-
   var searcher = Searcher.new(report.problem)
   for region in options.from..=(options.to else largest) {
     finding = decide(edit searcher, region, options.budget)
     report.add(finding) catch _ { panic("the checker rejected the search's own evidence") }
-    certificate.write_finding(finding, add)
+    write(finding)
     if options.to is none and finding.evidence is not :unsafe(_) { return false }
   }
 
