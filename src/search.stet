@@ -2,18 +2,16 @@
 //
 // Each layout's word is cut into a row and a column (columns.stet), and a level is a set of columns
 // for each row. The levels don't depend on the cut or on the number of cores, only the speed does.
-import cores
 import parallel
 import ./bundle
 import ./columns { Columns, widest_cut }
 import ./grid { Grid }
-import ./heads { Heads }
-import ./heap { Heap }
+import ./handover
 import ./layout { Layout, Rules }
 import ./problem { ByteCount, Problem, Region }
 import ./level { Level, max_shards }
 import ./shard { Notice, Shard, owner_of }
-import ./state_set { Batch, Pile, StateSet }
+import ./state_set { StateSet }
 
 pub type Budget = Int where it >= 1
 
@@ -93,7 +91,7 @@ fn Search.run(edit self, grid: Grid, budget: Budget, tuning: Tuning) -> Result? 
     bundle_count = current.sum(part => part.bundles.size)
     if bundle_count == 0 {
       @levels.clear()
-      return :closed(@states(grid))
+      return :closed(handover.states_of(@shards, grid, @state_count()))
     }
 
     if @shards.filter_map(shard => shard.least_stuck).min() is some(stuck) {
@@ -168,36 +166,4 @@ fn Search.least_parent(
   }
 
   none
-}
-
-// Converts every layout that's been seen to the checker's form.
-fn Search.states(self, grid: Grid) -> StateSet {
-  rules = grid.rules
-  numbering = Heads.new(rules.sizes, heads.cut_for(rules.region, @state_count()))
-  unpacked = grid.columns.sides.map(side => parallel.map(side.layouts, column => {
-    if column == columns.unused { heap.empty } else { layout.unpack(column) }
-  }))
-
-  pile = cores.fold(
-    @shards,
-    :in_order,
-    Pile.new(),
-    shard => batch_of(shard, unpacked, numbering),
-    (edit pile, take batch) => pile.add(batch),
-  )
-  pile.into_set(numbering)
-}
-
-simd fn batch_of(shard: Shard, unpacked: [List<Heap>], numbering: Heads) -> Batch {
-  var batch = Batch.new()
-  shard.each_seen((row, parity, bundles) => {
-    (upper, lowers) = (layout.unpack(row), unpacked[parity][..])
-    for each in bundles {
-      bundle.each_item(each, column => {
-        _ = batch.add(numbering, upper.with_blocks_of(lowers[column]))
-      })
-    }
-  })
-
-  batch
 }

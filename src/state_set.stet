@@ -79,6 +79,12 @@ pub inline fn Batch.add(edit self, numbering: Heads, state: Heap) -> Int {
   group_size * at + number % group_size
 }
 
+// The group can't be empty.
+pub inline fn Batch.add_group(edit self, tail: Heap, group: Group) {
+  @entries.push(Entry { tail, group })
+  @count += group.members.count_ones()
+}
+
 pub fn Batch.heap_for(self, numbering: Heads, receipt: Int) -> Heap {
   entry = @entries[receipt / group_size]
   entry.tail.with_blocks_of(numbering.heaps[group_size * entry.group.index + receipt % group_size])
