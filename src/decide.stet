@@ -3,15 +3,15 @@ import ./layout { Layout }
 import ./problem { Region }
 import ./replay { Counterexample, Step }
 import ./report { Finding }
-import ./search { Budget, Searcher }
+import ./search { Searcher }
 
-pub fn decide(edit searcher: Searcher, region: Region, budget: Budget) -> Finding {
+pub fn decide(edit searcher: Searcher, region: Region) -> Finding {
   Finding {
     region,
-    evidence: match take searcher.explore(region, budget) {
+    evidence: match take searcher.explore(region) {
       :closed(states) => :safe(states)
       :failing(path, request) => :unsafe(Counterexample { steps: steps_along(path), request })
-      :over_budget => :undecided(budget)
+      :over_budget => :undecided(searcher.budget)
     },
   }
 }

@@ -3,10 +3,10 @@ import ./report { Report }
 
 fn smallest_safe(sizes: List<problem.ByteCount>, ceiling: Int, policy: Policy) -> Int {
   var report = Report.new(Problem { sizes, ceiling, policy }), region = 0
-  var searcher = Searcher.new(report.problem)
+  var searcher = Searcher.new(report.problem, 1_000_000)
   while report.smallest_safe() is none {
     region += 1
-    report.add(decide(edit searcher, region, 1_000_000))
+    report.add(decide(edit searcher, region))
   }
 
   region

@@ -90,9 +90,9 @@ fn sweep(
   largest: Region,
   write: fn(Finding) fails io.Error,
 ) -> Bool {
-  var searcher = Searcher.new(report.problem)
+  var searcher = Searcher.new(report.problem, options.budget)
   for region in options.from..=(options.to else largest) {
-    finding = decide(edit searcher, region, options.budget)
+    finding = decide(edit searcher, region)
     report.add(finding) catch _ { panic("the checker rejected the search's own evidence") }
     write(finding)
     if options.to is none and finding.evidence is not :unsafe(_) { return false }

@@ -24,43 +24,60 @@ pub type Result =
 // None of these changes an answer. A level of more bundles than `large_level` is kept only if its
 // depth is a multiple of `stride`. A shard may gain `slack` more states than its share of the
 // budget before the total is looked at.
-data Tuning { shard_count: Int, max_rows: Int, large_level: Int = 100_000, slack: Int = 4096 }
+data Tuning { max_rows: Int, large_level: Int = 100_000, slack: Int = 4096 }
 
 const stride = 4
 
+// `levels` are those before the one that the shards hold.
 type Search { shards: List<Shard>, levels: List<List<Level>?> = [] }
 
 // Searches one problem's regions in ascending order, and learns from each where to cut the next.
-pub type Searcher { problem: Problem, columns: Columns, row_count: Int = 0 }
-
-pub fn Searcher.new(take problem: Problem) -> Searcher {
-  columns = Columns.new(Rules.new(problem, 1), 0)
-  Searcher { problem, columns }
+//
+// First fit doesn't look at the region's end unless nothing else fits. So up to the level at which
+// it fails, a larger region has the same levels, and its search goes on from the `paused` one.
+pub type Searcher {
+  problem: Problem,
+  pub readonly budget: Budget,
+  columns: Columns,
+  pub readonly region: Int = 0,
+  row_count: Int = 0,
+  paused: Search? = none,
 }
 
-pub fn Searcher.explore(edit self, region: Region, budget: Budget) -> Result {
-  require region >= @columns.cut
+pub fn Searcher.new(take problem: Problem, budget: Budget) -> Searcher {
+  columns = Columns.new(Rules.new(problem, 1), 0)
+  Searcher { problem, budget, columns }
+}
 
+pub fn Searcher.explore(edit self, region: Region) -> Result {
+  require region > @region
+
+  @region = region
   rules = Rules.new(@problem, region)
   if rules.failing_request(layout.empty) is some(request) { return :failing([], request) }
 
   // A search is quickest with about eight columns to a row, and each region has more rows than the
   // last. If there turn out to be far more, it soon shows, and the search starts again.
-  @widen(rules, 20)
+  if @paused is none { @widen(rules, 20) }
   loop {
-    is_widest = @columns.cut == widest_cut(rules, Int.max_value())
-    tuning = Tuning {
-      shard_count: (@columns.count / 256).clamp(1, max_shards),
-      max_rows: if is_widest { Int.max_value() } else { @columns.count / 2 + 64 },
-    }
-
-    grid = Grid.new(rules, @columns)
-    var search = Search.new(grid, tuning.shard_count)
-    outcome = search.run(grid, budget, tuning)
-    @row_count = search.row_count()
-    if outcome is some(found) { return found }
+    if @try_search(rules) is some(found) { return found }
     @widen(rules, 64)
   }
+}
+
+fn Searcher.try_search(edit self, rules: Rules) -> Result? {
+  is_widest = @columns.cut == widest_cut(rules, Int.max_value())
+  tuning = Tuning { max_rows: if is_widest { Int.max_value() } else { @columns.count / 2 + 64 } }
+  grid = Grid.new(rules, @columns)
+  var search = match @paused.take() {
+    some(earlier) => earlier.enlarged(grid)
+    none => Search.new(grid, (@columns.count / 256).clamp(1, max_shards))
+  }
+
+  outcome = search.run(grid, @budget, tuning)
+  @row_count = search.row_count()
+  if rules.policy is :first_fit and outcome is some(:failing(_, _)) { @paused = search }
+  outcome
 }
 
 // Raises the cut until there would be up to this many columns to a row. Their product stays about
@@ -74,6 +91,12 @@ fn Search.new(grid: Grid, shard_count: Int) -> Search {
   Search { shards: List.filled_by(shard_count, id => Shard.new(grid, id, shard_count)) }
 }
 
+fn Search.enlarged(take self, grid: Grid) -> Search {
+  depth = @levels.size
+  @shards.parallel_each((_, edit shard) => shard.enlarge(grid, depth))
+  self
+}
+
 // Returns none if there are too many rows. A level is looked at for failures only if it's within
 // the budget, with all the levels before it.
 fn Search.run(edit self, grid: Grid, budget: Budget, tuning: Tuning) -> Result? {
@@ -81,14 +104,7 @@ fn Search.run(edit self, grid: Grid, budget: Budget, tuning: Tuning) -> Result? 
   var last = List.filled(count, Level {})
   loop {
     depth = @levels.size
-    var current = List<Level>(), posts = List<List<List<Notice>>>()
-    for edit shard in @shards {
-      (part, post) = shard.finish_level(last.pop() else Level {})
-      current.push(part)
-      posts.push(post)
-    }
-
-    bundle_count = current.sum(part => part.bundles.size)
+    bundle_count = @shards.sum(shard => shard.level_size())
     if bundle_count == 0 {
       @levels.clear()
       return :closed(handover.states_of(@shards, grid, @state_count()))
@@ -100,6 +116,13 @@ fn Search.run(edit self, grid: Grid, budget: Budget, tuning: Tuning) -> Result? 
     }
 
     if @row_count() > tuning.max_rows { return none }
+    var current = List<Level>(), posts = List<List<List<Notice>>>()
+    for edit shard in @shards {
+      (part, post) = shard.finish_level(last.pop() else Level {})
+      current.push(part)
+      posts.push(post)
+    }
+
     var is_first_round = true
     while is_first_round or not @shards.all(shard => shard.is_level_done()) {
       // The quotas limit how far a search can run past its budget before it notices.

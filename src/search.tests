@@ -4,8 +4,8 @@ import ./plain
 import ./problem { Policy }
 
 fn explore(problem: Problem, region: Region, budget: Budget) -> plain.Answer {
-  var searcher = Searcher.new(problem)
-  plain.answer_of(searcher.explore(region, budget))
+  var searcher = Searcher.new(problem, budget)
+  plain.answer_of(searcher.explore(region))
 }
 
 fn compare_with_model(problem: Problem, region: Region) {
@@ -74,7 +74,7 @@ fn compare_with_plain(
   columns = Columns.new(rules, cut)
   grid = Grid.new(rules, columns)
   var search = Search.new(grid, shard_count)
-  tuning = Tuning { shard_count, max_rows: Int.max_value(), large_level: 0, slack: 0 }
+  tuning = Tuning { max_rows: Int.max_value(), large_level: 0, slack: 0 }
   expect search.run(grid, budget, tuning).map(result => plain.answer_of(result))
     == plain.explore(rules, budget)
 }
@@ -112,9 +112,22 @@ test "it gives the plain search's answers on long paths, wide words and many blo
 
 test "a searcher's earlier regions don't change its answers" {
   problem = Problem { sizes: [1, 2, 4], ceiling: 6, policy: each(Policy.all) }
-  var searcher = Searcher.new(problem)
+  var searcher = Searcher.new(problem, 9999)
   for region in 1..=14 {
-    expect plain.answer_of(searcher.explore(region, 9999))
+    expect plain.answer_of(searcher.explore(region))
       == plain.explore(Rules.new(problem, region), 9999)
+  }
+}
+
+test "a search that goes on from a smaller region gives what a new one would" (
+  case: SmallCase,
+  budget: u8,
+  step: u8,
+) {
+  limit = each(1 + Int(budget), 9999)
+  var searcher = Searcher.new(case.problem(), limit)
+  for region in case.region..=10 by 1 + step % 2 {
+    expect plain.answer_of(searcher.explore(region))
+      == plain.explore(Rules.new(case.problem(), region), limit)
   }
 }

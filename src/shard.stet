@@ -58,6 +58,24 @@ pub fn Shard.new(grid: Grid, id: Int, shard_count: Int) -> Shard {
 }
 
 pub fn Shard.row_count(self) -> Int { @records.size }
+pub fn Shard.level_size(self) -> Int { @next.bundles.size }
+
+// Keeps what's been seen, up to the level at this depth, and works out again whatever depends on
+// the region.
+pub fn Shard.enlarge(edit self, grid: Grid, depth: Int) {
+  (@frees, @requests, @least_stuck) = (Inflow.new(), Inflow.new(), none)
+  @upper_ranks.clear()
+  for edit notices in @outbox { notices.clear() }
+  for number in 0..@records.size {
+    row = grid.describe(@records[number].row.blocks, edit @upper_ranks)
+    @records[number].row = row
+    @look_for_stuck(grid, number, parity_at(depth, row))
+    if @records[number].is_announced { @announce(grid, number) }
+  }
+}
+
+// Says which side a row's columns are on at a depth, since each move adds or removes a block.
+inline fn parity_at(depth: Int, row: Row) -> Int { (depth + layout.block_count(row.blocks)) & 1 }
 
 // Hands over the level that's been worked out, and the notices for each shard.
 pub fn Shard.finish_level(edit self, take spare: Level) -> (Level, List<List<Notice>>) {
@@ -103,11 +121,11 @@ pub simd fn Shard.advance(edit self, grid: Grid, last: [Level], depth: Int, quot
     @requests.fetch(last, end)
     for number in start..end {
       if @records.get(number + 2) is some(ahead) {
-        seen = ahead.seen[(depth + layout.block_count(ahead.row.blocks)) & 1][..]
+        seen = ahead.seen[parity_at(depth, ahead.row)][..]
         for line in 0..3 { seen.prefetch(8 * line) }
       }
 
-      parity = (depth + layout.block_count(@records[number].row.blocks)) & 1
+      parity = parity_at(depth, @records[number].row)
       if @gather(grid, last, number, parity) {
         @settle(grid, number, parity)
       } else {
@@ -165,7 +183,6 @@ inline fn Shard.settle(edit self, grid: Grid, number: Int, parity: Int) {
     is_seen[index] = 1
   }
 
-  start = @next.bundles.size
   limit = grid.columns.sides[parity].limit(record.row.allowance)
   var count = 0
   for base in 0..limit by 64 {
@@ -193,10 +210,15 @@ inline fn Shard.settle(edit self, grid: Grid, number: Int, parity: Int) {
   @next.starts.push(u32(@next.bundles.size))
   if count == 0 { return }
   @state_count += count
+  is_new = not replace(edit record.is_announced, true)
+  @look_for_stuck(grid, number, parity)
+  if is_new { @announce(grid, number) }
+}
+
+inline fn Shard.look_for_stuck(edit self, grid: Grid, number: Int, parity: Int) {
   upper_ranks = @upper_ranks.chunk(number, grid.size_count())
   @least_stuck =
-    grid.least_stuck(record.row, upper_ranks, parity, @next.bundles[start..], @least_stuck)
-  if not replace(edit record.is_announced, true) { @announce(grid, number) }
+    grid.least_stuck(@records[number].row, upper_ranks, parity, @next.of_row(number), @least_stuck)
 }
 
 // Tells each row that this one leads to. That's done once, when it gets its first layout.
