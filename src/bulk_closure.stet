@@ -46,7 +46,7 @@ pub fn is_closed(problem: Problem, region: Region, set: StateSet) -> Bool {
   })
 
   // Tails that have as many heads go together, so that few of the transposed bits are wasted.
-  tails.sort_by_int(tail => -tail.groups[tail.groups.size - 1].index)
+  tails.sort_by_int(tail => -Int(tail.groups[tail.groups.size - 1].index))
   checker = Checker { problem, region, set, sizes, moves }
   parallel.find_where(tails.chunks(64).list(), together => not checker.stays_inside(together))
     is none
@@ -55,10 +55,10 @@ pub fn is_closed(problem: Problem, region: Region, set: StateSet) -> Bool {
 // Says whether every legal move from these tails' states leads to a state in the set.
 simd fn Checker.stays_inside(self, tails: [Tail]) -> Bool {
   // holders[n] has the tails that have head n.
-  width = tails.map(tail => tail.groups[tail.groups.size - 1].index + 1).max() else 0
+  width = tails.map(tail => Int(tail.groups[tail.groups.size - 1].index) + 1).max() else 0
   var holders = List.filled(group_size * width, Mask(0))
   for n, tail in tails {
-    for group in tail.groups { holders[group_size * group.index + n] = group.members }
+    for group in tail.groups { holders[group_size * Int(group.index) + n] = group.members }
   }
 
   var present = List<Int>()
@@ -193,7 +193,7 @@ inline fn Checker.requests_stay(
     if (any_upper >> n) & 1 == 1 {
       start = offers.upper_starts[n] else return false  // The request finds no room.
       next = tail.blocks.with_block(start, size)
-      if not covers(@set, next, groups, group => upper[group_size * group.index + n]) {
+      if not covers(@set, next, groups, group => upper[group_size * Int(group.index) + n]) {
         return false
       }
     }
@@ -201,7 +201,7 @@ inline fn Checker.requests_stay(
     for end, tails_crossing in any_crossing {
       if (tails_crossing >> n) & 1 == 0 { continue }
       is_covered = covers(@set, tail.blocks.with_block(end, size), groups, group => {
-        crossing[group_size * group.index + n] & @moves[group.index].ending_at[end]
+        crossing[group_size * Int(group.index) + n] & @moves[group.index].ending_at[end]
       })
 
       if not is_covered { return false }

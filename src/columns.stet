@@ -103,15 +103,18 @@ pub fn Columns.new(rules: Rules, cut: Int) -> Columns {
     policy: rules.policy,
   }
 
+  classes.clear()
   for parity in 0..2 { columns.tabulate(parity, rules.ceiling) }
   columns
 }
 
 pub fn Side.number_of(self, column: Layout) -> Item {
-  var slot = layout.hash_below(column, 2 * @layouts.size)
+  var slot = layout.hash_below(column, slot_count(@layouts))
   while @layouts[@slots[slot]] != column { slot += 1 }
   @slots[slot]
 }
+
+inline fn slot_count(layouts: [Layout]) -> Int { 3 * layouts.size / 2 }
 
 // Visits a column, and each that can be made by adding blocks after its last.
 fn each_extension(
@@ -146,7 +149,12 @@ fn number_side(classes: [List<Layout>], parity: Int, cut: Int) -> Side {
     masks: [],
   }
 
-  var free_count = 0
+  var free_count = 0, width = 0
+  for index, class in classes {
+    if index % (cut + 1) % 2 == parity { width += class.size.ceil_div(lane_count) }
+  }
+
+  side.layouts.reserve_exact(64 * width)
   for live in 0..=cut {
     for blocks in parity..=live by 2 {
       for group in classes[live * (cut + 1) + blocks].chunks(lane_count) {
@@ -161,10 +169,10 @@ fn number_side(classes: [List<Layout>], parity: Int, cut: Int) -> Side {
   }
 
   // The table doesn't wrap around. It grows if a probe runs off its end.
-  side.slots = List.filled(2 * side.layouts.size, nowhere)
+  side.slots = List.filled(slot_count(side.layouts) + 64, nowhere)
   for number, column in side.layouts {
     if column == unused { continue }
-    var slot = layout.hash_below(column, 2 * side.layouts.size)
+    var slot = layout.hash_below(column, slot_count(side.layouts))
     while slot < side.slots.size and side.slots[slot] != nowhere { slot += 1 }
     if slot == side.slots.size { side.slots.push(nowhere) }
     side.slots[slot] = Item(number)

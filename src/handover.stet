@@ -12,7 +12,7 @@ import ./state_set { Batch, Group, Pile, StateSet }
 
 // The checker cuts a heap no higher than the search does, so a column is a head and the start of a
 // tail. A slot is for the columns whose tails start alike, and whose heads are in one group.
-data Slot { tail_start: Heap, index: Int }
+data Slot { tail_start: Heap, index: u16 }
 
 // `places` has `group_size * slot + member` for each column of one side.
 data Translation { slots: List<Slot>, places: List<u32> }
@@ -37,7 +37,7 @@ fn translate(side: Side, numbering: Heads) -> Translation {
   places = side.layouts.map(column => {
     if column == columns.unused { return u32(0) }
     (head, tail_start) = numbering.split(layout.unpack(column))
-    slot = slots.get_or_insert(Slot { tail_start, index: head / group_size }, slots.size)
+    slot = slots.get_or_insert(Slot { tail_start, index: u16(head / group_size) }, slots.size)
     u32(group_size * slot + head % group_size)
   })
 

@@ -31,7 +31,7 @@ pub fn Listing.of(set: StateSet, region: Region, page_size: Int = 4000) -> Listi
 }
 
 inline fn blocks_in(group: Group, head_layouts: [Layout]) -> Int {
-  layout.block_count(head_layouts[group_size * group.index])
+  layout.block_count(head_layouts[group_size * Int(group.index)])
 }
 
 // They're in order of `tail`.

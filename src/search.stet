@@ -26,7 +26,7 @@ pub type Result =
 // budget before the total is looked at.
 data Tuning { max_rows: Int, large_level: Int = 100_000, slack: Int = 4096 }
 
-const stride = 4
+const stride = 8
 
 // `levels` are those before the one that the shards hold.
 type Search { shards: List<Shard>, levels: List<List<Level>?> = [] }
@@ -84,7 +84,9 @@ fn Searcher.try_search(edit self, rules: Rules) -> Result? {
 // the same.
 fn Searcher.widen(edit self, rules: Rules, ratio: Int) {
   cut = widest_cut(rules, (ratio * @row_count * @columns.count).isqrt())
-  if cut > @columns.cut { @columns = Columns.new(rules, cut) }
+  if cut <= @columns.cut { return }
+  @columns = Columns.new(rules, 0)  // This frees the old tables before the new ones are made.
+  @columns = Columns.new(rules, cut)
 }
 
 fn Search.new(grid: Grid, shard_count: Int) -> Search {
@@ -170,6 +172,9 @@ fn Search.least_parent(
 ) -> Layout? {
   var parents = List<Layout>()
   grid.rules.each_predecessor(child, parent => parents.push(parent))
+
+  // It takes a move to add each block.
+  parents.retain(parent => layout.block_count(parent) <= depth)
   parents.sort()
   for parent in parents {
     (lower, row) = layout.cut_at(parent, grid.columns.cut)

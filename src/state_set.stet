@@ -4,7 +4,7 @@ import ./heap { Heap }
 import ./problem { Problem, Region }
 
 // Bit n of `members` stands for the head whose number is `group_size * index + n`.
-pub data Group { index: Int, members: u64 }
+pub data Group { index: u16, members: u64 }
 
 // Each tail's groups are in order of index, and none is empty.
 pub type StateSet {
@@ -35,7 +35,7 @@ pub fn StateSet.list(self) -> List<Heap> {
 pub inline fn each_member(group: Group, visit: fn(Int)) {
   var members = group.members
   while members != 0 {
-    visit(group_size * group.index + members.trailing_zeros())
+    visit(group_size * Int(group.index) + members.trailing_zeros())
     members &= members - 1
   }
 }
@@ -51,7 +51,7 @@ pub type Batch { entries: List<Entry>, recent: List<u32>, pub readonly count: Si
 
 pub fn Batch.new() -> Batch {
   Batch {
-    entries: [Entry { tail: heap.empty, group: Group { index: -1, members: 0 } }],
+    entries: [Entry { tail: heap.empty, group: Group { index: u16.max_value(), members: 0 } }],
     recent: List.filled(1 << recent_bits, u32(0)),
   }
 }
@@ -59,7 +59,7 @@ pub fn Batch.new() -> Batch {
 // Returns a receipt, from which `heap_for` gives the heap back.
 pub inline fn Batch.add(edit self, numbering: Heads, state: Heap) -> Int {
   (number, tail) = numbering.split(state)
-  index = number / group_size
+  index = u16(number / group_size)
   hash =
     ((tail.used +% u64(index)) *% 0x9e37_79b9_7f4a_7c15) +% (tail.starts *% 0xc2b2_ae3d_27d4_eb4f)
   slot = Int(hash >> (64 - recent_bits))
@@ -67,7 +67,7 @@ pub inline fn Batch.add(edit self, numbering: Heads, state: Heap) -> Int {
   found = @entries[at]
   if (found.tail.used ^ tail.used)
         | (found.tail.starts ^ tail.starts)
-        | u64.wrap(found.group.index ^ index)
+        | u64(found.group.index ^ index)
       != 0 {
     at = @entries.size
     @recent[slot] = u32(at)
@@ -87,7 +87,9 @@ pub inline fn Batch.add_group(edit self, tail: Heap, group: Group) {
 
 pub fn Batch.heap_for(self, numbering: Heads, receipt: Int) -> Heap {
   entry = @entries[receipt / group_size]
-  entry.tail.with_blocks_of(numbering.heaps[group_size * entry.group.index + receipt % group_size])
+  entry.tail.with_blocks_of(
+    numbering.heaps[group_size * Int(entry.group.index) + receipt % group_size]
+  )
 }
 
 // The batches so far. A tail's groups are in no order, and may repeat.
