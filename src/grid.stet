@@ -2,7 +2,6 @@
 //
 // A move either changes the column and stays in the row, or changes the row and keeps the column.
 // The second kind moves whole bundles.
-import hint
 import ./bundle { Bundle, Item, index_for, lane_for }
 import ./columns { Columns, Filter, Side, no_room, nowhere, rank_of }
 import ./layout { Layout, Rules }
@@ -163,8 +162,6 @@ pub inline fn Grid.move_within(
 simd fn mark(items: [Item], edit reached: [u64]) {
   require reached.size == bundle.max_bundles
 
-  hint.no_inline()
-
   // Neighbors often share a word, so taking four parts in turn keeps the changes from queuing up.
   part = items.size / 4
   (a, b, c, d) =
@@ -188,7 +185,6 @@ simd fn list_frees(
   sources: [Item],
   edit targets: [Item],
 ) -> Int {
-  hint.no_inline()
   group = columns.frees_margin
   var count: Size = 0
   for source in sources {
@@ -217,7 +213,6 @@ simd fn list_placements(
   sources: [Item],
   edit targets: [Item],
 ) -> Int {
-  hint.no_inline()
   var count: Size = 0
   for source in sources {
     if source >= placements.size { break }
