@@ -1,5 +1,6 @@
 // Writes a certificate, in the format that README.md describes.
 import file_changes { Writer }
+import file_details
 import io
 import parallel
 import ./listing { Listing }
@@ -14,10 +15,11 @@ pub fn save_or_print(
   problem: Problem,
   fill: fn(fn(Finding) fails io.Error) fails io.Error,
 ) {
-  // A Writer is quicker, since one core can write while the others draw. But it refuses a pipe or a
-  // device, so those are left to `io.save_or_print`, as is any file that can't be begun.
+  // A Writer is quicker, since one core can write while the others draw. But it refuses a pipe, a
+  // device or a link to one, so those are left to `io.save_or_print`, as is a file that can't be
+  // begun.
   var has_begun = false
-  if out is some(path) {
+  if out is some(path) and is_file_or_missing(path) {
     file_changes.save_by_writer(path, (edit writer) => {
       has_begun = true
       writer.add(opening(problem))
@@ -34,6 +36,11 @@ pub fn save_or_print(
     fill(finding => print_finding(finding, add))
     add(closing)
   })
+}
+
+fn is_file_or_missing(path: Path) -> Bool {
+  found = file_details.metadata(path, follow: false) catch _ { return false }
+  found is none or (found is some(details) and details.kind is :file)
 }
 
 fn opening(problem: Problem) -> Text {
