@@ -22,9 +22,9 @@ pub type Result =
   | over_budget
 
 // None of these changes an answer. A level of more bundles than `large_level` is kept only if its
-// depth is a multiple of `stride`. A shard may gain `slack` more states than its share of the
-// budget before the total is looked at.
-data Tuning { max_rows: Int, large_level: Int = 100_000, slack: Int = 4096 }
+// depth is a multiple of `stride`. Before the total is looked at, a shard may gain its share of
+// what's left of the budget, or `least_quota` states if that's more.
+data Tuning { max_rows: Int, large_level: Int = 100_000, least_quota: Int = 4096 }
 
 const stride = 8
 
@@ -128,7 +128,7 @@ fn Search.run(edit self, grid: Grid, budget: Budget, tuning: Tuning) -> Result? 
     var is_first_round = true
     while is_first_round or not @shards.all(shard => shard.is_level_done()) {
       // The quotas limit how far a search can run past its budget before it notices.
-      quota = (budget - @state_count()) / count + tuning.slack
+      quota = max((budget - @state_count()) / count, tuning.least_quota)
       @shards.parallel_each((_, edit shard) => {
         if is_first_round { shard.receive(grid, posts) }
 

@@ -74,7 +74,7 @@ fn compare_with_plain(
   columns = Columns.new(rules, cut)
   grid = Grid.new(rules, columns)
   var search = Search.new(grid, shard_count)
-  tuning = Tuning { max_rows: Int.max_value(), large_level: 0, slack: 0 }
+  tuning = Tuning { max_rows: Int.max_value(), large_level: 0, least_quota: 0 }
   expect search.run(grid, budget, tuning).map(result => plain.answer_of(result))
     == plain.explore(rules, budget)
 }
@@ -130,4 +130,10 @@ test "a search that goes on from a smaller region gives what a new one would" (
     expect plain.answer_of(searcher.explore(region))
       == plain.explore(Rules.new(case.problem(), region), limit)
   }
+}
+
+test "the budget and the ceiling can be as large as an Int" {
+  problem = Problem { sizes: [1, 2], ceiling: each(3, Int.max_value()), policy: each(Policy.all) }
+  expect explore(problem, 5, Int.max_value())
+    == plain.explore(Rules.new(problem, 5), Int.max_value())
 }
