@@ -45,5 +45,5 @@ fn first_flaw(problem: Problem, region: Region, states: [Heap]) -> Text {
     }
   }
 
-  "its states changed while they were being read"
+  "its states weren't closed, though they were when they were read again"
 }

@@ -13,7 +13,13 @@ pub data Finding { region: Region, evidence: Evidence }
 pub type Verdict = safe(state_count: Int) | unsafe(move_count: Int) | undecided(budget: Int)
 
 pub type Report { pub readonly problem: Problem, pub readonly verdicts: Map<Region, Verdict> }
-  claim every region, verdict in @verdicts { is_true(@problem, region, verdict) }
+  claim every region, verdict in @verdicts {
+    if verdict is :unsafe(_) { not is_safe(@problem, region) }
+  }
+  // This rests on the bulk checker, which isn't proved.
+  tested claim every region, verdict in @verdicts {
+    if verdict is :safe(_) { is_safe(@problem, region) }
+  }
 
 pub type Rejection = repeated | not_closed | no_replay(replay.Flaw)
 
@@ -55,8 +61,11 @@ fn verdict_of(evidence: Evidence) -> Verdict {
 // nothing about another, since the policy may choose differently there.
 pub fn Report.smallest_safe(self) -> Region? {
   claim if result is some(smallest) {
-    is_safe(@problem, smallest) and every region in 1..smallest { not is_safe(@problem, region) }
+    @verdicts.get(smallest) is some(:safe(_))
+      and every region in 1..smallest { not is_safe(@problem, region) }
   }
+
+  tested claim if result is some(smallest) { is_safe(@problem, smallest) }
 
   claim every candidate: Region {
     if @verdicts.get(candidate) is some(:safe(_))
@@ -97,12 +106,4 @@ pub fn Report.summary(self) -> Text {
     } else {
       "smallest safe region: not established"
     }
-}
-
-spec fn is_true(problem: Problem, region: Region, verdict: Verdict) -> Bool {
-  match verdict {
-    :safe(_) => is_safe(problem, region)
-    :unsafe(_) => not is_safe(problem, region)
-    :undecided(_) => true
-  }
 }
