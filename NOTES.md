@@ -7,6 +7,9 @@
   hold. A closed set of exactly that many is safe, and a search that needs one more is undecided.
 - **How separate is the checker?** It's a subcommand of the same program. It shares the types of a
   problem and a certificate with the search, but not its packing, its moves or its placement code.
+- **Does each layout need a word to itself?** The spec's method is taken to be that a layout is a
+  word, and that the search goes level by level through every move. A set of those words is stored
+  as bits, indexed by their two halves, and many layouts are moved at once.
 
 ## Rules that must always hold
 1. A size is called safe only when the empty heap is among the listed states, every legal move
