@@ -41,6 +41,7 @@ fn Heap.allocate(self, size: ByteCount, problem: Problem, region: Region) -> Out
 fn Heap.free(self, address: Int) -> Outcome {
   claim (result is :done(_)) == @is_start(address)
   claim result is not :no_room
+  claim if result is :done(next) { next == @without_block(address) }
   claim if result is :done(next) { next.live_bytes() <= @live_bytes() }
   claim if result is :done(next) {
     any end in 0..=64 {
@@ -57,6 +58,7 @@ fn Heap.free(self, address: Int) -> Outcome {
   }
 
   proof clears_bits(@used, span(address, end))
+  proof spans_block(self, address, end)
   :done(Heap { used: @used & ~span(address, end), starts: @starts & ~span(address, end) })
 }
 
@@ -160,22 +162,41 @@ pub fn Heap.from_picture(picture: [u8], region: Region) -> Heap? {
 
 // The rest of this file has the words that the claims use, and their lemmas.
 
-spec fn is_vacant(heap: Heap, start: Int, end: Int, region: Int) -> Bool {
+// The heap could be drawn: each live byte starts a block, or continues one.
+pub spec fn Heap.is_drawable(self) -> Bool {
+  @starts & ~@used == 0 and @used & ~@starts & ~(@used <<% 1) == 0
+}
+
+// What's left when the block at this address is freed.
+pub spec fn Heap.without_block(self, address: Int) -> Heap {
+  require 0 <= address < 64
+
+  @without_block_from(u64(1) <<% address)
+}
+
+// The same, given the bit of the block's first byte. The sum carries along the block's bytes.
+pub spec fn Heap.without_block_from(self, first: u64) -> Heap {
+  run = (@used & ~@starts) | first
+  block = run & ~(run +% first)
+  Heap { used: @used & ~block, starts: @starts & ~block }
+}
+
+pub spec fn is_vacant(heap: Heap, start: Int, end: Int, region: Int) -> Bool {
   0 <= start <= end <= region and every address in start..end { not heap.is_used(address) }
 }
 
-spec fn has_room(heap: Heap, size: Int, region: Int) -> Bool {
+pub spec fn has_room(heap: Heap, size: Int, region: Int) -> Bool {
   any start in 0..region { is_vacant(heap, start, start + size, region) }
 }
 
-spec fn is_gap(heap: Heap, start: Int, end: Int, region: Int) -> Bool {
+pub spec fn is_gap(heap: Heap, start: Int, end: Int, region: Int) -> Bool {
   is_vacant(heap, start, end, region)
     and (start == 0 or heap.is_used(start - 1))
     and (end == region or heap.is_used(end))
 }
 
 // The gap from `start` to `end` is large enough, and the policy has it ahead of any other that is.
-spec fn is_choice(
+pub spec fn is_choice(
   heap: Heap,
   size: Int,
   policy: Policy,
@@ -207,7 +228,7 @@ spec fn leads(
   }
 }
 
-spec fn rank(policy: Policy, start: Int, end: Int) -> (Int, Int) {
+pub spec fn rank(policy: Policy, start: Int, end: Int) -> (Int, Int) {
   match policy {
     :first_fit => (0, start)
     :best_fit => (end - start, start)
@@ -262,4 +283,15 @@ proof fn sets_bit(bits: u64, index: Int) {
 
 proof fn clears_bits(bits: u64, mask: u64) {
   claim (bits & ~mask).count_ones() <= bits.count_ones() by bits
+}
+
+proof fn spans_block(heap: Heap, start: Int, end: Int) {
+  require 0 <= start < end <= 64
+  require every i in 0..64 {
+    if start < i < end { heap.is_used(i) and not heap.is_start(i) }
+  }
+
+  require heap.is_start(end) or not heap.is_used(end)
+  claim heap.without_block(start)
+    == Heap { used: heap.used & ~span(start, end), starts: heap.starts & ~span(start, end) } by bits
 }
