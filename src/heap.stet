@@ -120,8 +120,14 @@ pub inline fn Heap.with_blocks_of(self, other: Heap) -> Heap {
 }
 
 pub fn Heap.live_bytes(self) -> Int { @used.count_ones() }
+pub fn Heap.block_count(self) -> Int { @starts.count_ones() }
 pub fn Heap.is_used(self, address: Int) -> Bool { has(@used, address) }
 pub fn Heap.is_start(self, address: Int) -> Bool { has(@starts, address) }
+
+// Says whether each start is a live byte, and each other live byte continues a block.
+pub inline fn Heap.is_drawable(self) -> Bool {
+  @starts & ~@used == 0 and @used & ~@starts & ~(@used <<% 1) == 0
+}
 
 fn has(bits: u64, index: Int) -> Bool { 0 <= index < 64 and (bits >> index) & 1 == 1 }
 
@@ -161,11 +167,6 @@ pub fn Heap.from_picture(picture: [u8], region: Region) -> Heap? {
 }
 
 // The rest of this file has the words that the claims use, and their lemmas.
-
-// The heap could be drawn: each live byte starts a block, or continues one.
-pub spec fn Heap.is_drawable(self) -> Bool {
-  @starts & ~@used == 0 and @used & ~@starts & ~(@used <<% 1) == 0
-}
 
 // What's left when the block at this address is freed.
 pub spec fn Heap.without_block(self, address: Int) -> Heap {
