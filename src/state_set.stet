@@ -1,16 +1,47 @@
 // A set of heaps, kept as a bit for each head that each tail has. heads.stet says what those are.
-import ./heads { Heads, group_size }
+import ./bits
+import ./heads { Heads, group_size, max_heads }
 import ./heap { Heap }
 import ./problem { Problem, Region }
 
 // Bit n of `members` stands for the head whose number is `group_size * index + n`.
 pub data Group { index: u16, members: u64 }
 
-// Each tail's groups are in order of index, and none is empty.
 pub type StateSet {
   pub readonly heads: Heads,
   pub readonly tails: Map<Heap, List<Group>>,
   pub readonly listed_count: Int,  // a heap that was listed twice counts twice
+}
+  claim every tail, groups in @tails { is_in_order(groups) and suit(@heads, tail, groups) }
+
+pub spec fn is_in_order(groups: [Group]) -> Bool {
+  groups.size > 0 and every later in 0..groups.size {
+    every earlier in 0..later { groups[earlier].index < groups[later].index }
+  }
+}
+
+// No group is empty, no member's number is left over, and the tail overlaps none of the heads.
+pub spec fn suit(numbering: Heads, tail: Heap, groups: [Group]) -> Bool {
+  (every group in groups { group.members != 0 }) and every number in 0..max_heads {
+    if have(groups, number) { numbering.goes_with(tail, number) }
+  }
+}
+
+pub spec fn Group.has(self, number: Int) -> Bool { has_bit(@members, number - group_size * @index) }
+
+pub spec fn have(groups: [Group], number: Int) -> Bool {
+  any group in groups { group.has(number) }
+}
+
+pub spec fn StateSet.holds(self, tail: Heap, number: Int) -> Bool {
+  @tails.get(tail) is some(groups) and have(groups, number)
+}
+
+// What it means for a state to be in the set.
+pub spec fn StateSet.has(self, state: Heap) -> Bool {
+  any tail: Heap {
+    any number in 0..max_heads { @holds(tail, number) and @heads.joins(tail, number, state) }
+  }
 }
 
 pub fn StateSet.of(problem: Problem, region: Region, states: [Heap]) -> StateSet {
@@ -79,7 +110,7 @@ pub inline fn Batch.add(edit self, numbering: Heads, state: Heap) -> Int {
   group_size * at + number % group_size
 }
 
-// The group can't be empty.
+// The group has to suit the tail, which `Pile.into_set` checks.
 pub inline fn Batch.add_group(edit self, tail: Heap, group: Group) {
   @entries.push(Entry { tail, group })
   @count += group.members.count_ones()
@@ -102,20 +133,99 @@ pub fn Pile.add(edit self, batch: Batch) {
   @listed_count += batch.count
 }
 
+pub spec fn Pile.holds(self, tail: Heap, number: Int) -> Bool {
+  @tails.get(tail) is some(groups) and have(groups, number)
+}
+
+// This is the only way to make a set. It panics if a batch had a group that doesn't suit its tail,
+// so the set's shape doesn't depend on who filled the batches.
 pub fn Pile.into_set(take self, take numbering: Heads) -> StateSet {
+  claim identical(result.heads, numbering)
+  claim every tail: Heap {
+    every number in 0..max_heads { result.holds(tail, number) == @holds(tail, number) }
+  }
+
+  spec piled = @tails
+  tails = @tails.keys()
   var lists = List<List<Group>>()
-  for _, edit groups in @tails { lists.push(groups.take()) }
-  lists.parallel_each((_, edit groups) => merge_repeats(edit groups))
-  lists.reverse()
-  for _, edit groups in @tails { groups = lists.pop() else panic("each tail has a list") }
+  for at in 0..tails.size {
+    invariant @tails.keys() == tails and lists.size == at
+    invariant every done in 0..at { lists[done] == piled.value_at(done) }
+    invariant every later in at..tails.size { @tails.value_at(later) == piled.value_at(later) }
+
+    lists.push(@tails.value_at(at).take())
+  }
+
+  lists.parallel_each((at, edit groups) => {
+    invariant every done in 0..at {
+      is_tidied(numbering, tails[done], lists[done], piled.value_at(done))
+    }
+
+    invariant every later in at..lists.size { lists[later] == piled.value_at(later) }
+
+    tidy(numbering, tails[at], edit groups)
+  })
+
+  spec tidied = lists
+  for at in 0..tails.size {
+    invariant @tails.keys() == tails and lists.size == tails.size
+    invariant every done in 0..at { @tails.value_at(done) == tidied[done] }
+    invariant every later in at..tails.size { lists[later] == tidied[later] }
+
+    @tails.value_at(at) = lists[at].take()
+  }
+
+  prove every tail, groups in @tails {
+    piled.has(tail) and is_tidied(numbering, tail, groups, piled[tail])
+  }
+
   StateSet { heads: numbering, tails: take @tails, listed_count: @listed_count }
 }
 
+spec fn is_tidied(numbering: Heads, tail: Heap, groups: [Group], before: [Group]) -> Bool {
+  opaque
+
+  is_in_order(groups)
+    and suit(numbering, tail, groups)
+    and every number in 0..max_heads { have(groups, number) == have(before, number) }
+}
+
+simd fn tidy(numbering: Heads, tail: Heap, edit groups: List<Group>) {
+  claim is_tidied(numbering, tail, groups, old groups)
+
+  merge_repeats(edit groups)
+  for at, group in groups {
+    invariant suit(numbering, tail, groups[..at])
+
+    suiting = numbering.going_with(tail, group.index)
+    if group.members == 0 or group.members & ~suiting != 0 {
+      panic("a group doesn't suit its tail")
+    }
+
+    prove every lane in 0..64 {
+      if has_bit(group.members, lane) { has_bit(suiting, lane) }
+    } by bits
+  }
+}
+
 fn merge_repeats(edit groups: List<Group>) {
+  require groups.size > 0
+  claim is_in_order(groups)
+  claim every number in 0..max_heads { have(groups, number) == have(old groups, number) }
+
   groups.sort_by_int(group => group.index)
+  spec sorted = groups
   var last = 0
   for next in 1..groups.size {
+    invariant 0 <= last < next and groups.size == sorted.size
+    invariant every later in next..groups.size { groups[later] == sorted[later] }
+    invariant is_in_order(groups[..last + 1]) and groups[last].index == sorted[next - 1].index
+    invariant every number in 0..max_heads {
+      have(groups[..last + 1], number) == have(sorted[..next], number)
+    }
+
     if groups[next].index == groups[last].index {
+      proof bits.of_or(groups[last].members, groups[next].members)
       groups[last].members |= groups[next].members
     } else {
       last += 1

@@ -1,4 +1,6 @@
 import random
+import sim
+import tasks
 import ./pictures { heap_of, random_heap }
 
 test "a block that crosses the cut belongs to the tail" {
@@ -54,4 +56,29 @@ test "no heap is lost at the highest cut, or when entries take each other's plac
   pile.add(batch)
   listed = pile.into_set(numbering).list()
   expect Set.of(listed) == Set.of(states) and listed.size == Set.of(states).size
+}
+
+fn is_refused(tail: Heap, group: Group) -> Bool {
+  tasks.isolated(() => {
+    var batch = Batch.new(), pile = Pile.new()
+    batch.add_group(tail, group)
+    pile.add(batch)
+    pile.into_set(Heads.new([1, 2], 4)).list().is_empty()
+  }) catch tasks.StopReport(_) {
+    true
+  }
+}
+
+test "a group that doesn't suit its tail stops the program, whoever made it" {
+  sim.allow_panics(6)
+  (number, _) = Heads.new([1, 2], 4).split(heap_of("...#.."))
+  group = Group { index: u16(number / group_size), members: u64(1) << (number % group_size) }
+  expect not is_refused(heap_of("....#="), group)
+
+  expect is_refused(heap_of("....#="), Group { ..group, members: 0 })
+  expect is_refused(heap_of("....#="), Group { ..group, members: group.members | (1 << 63) })
+  expect is_refused(heap_of("....#="), Group { ..group, index: 999 })
+  expect is_refused(heap_of("...#=."), group)
+  expect is_refused(heap_of("..#.#="), Group { index: 0, members: 1 })
+  expect is_refused(Heap { used: 1 << 4, starts: 0 }, group)
 }
