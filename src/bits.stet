@@ -3,3 +3,10 @@
 pub proof fn of_or(a: u64, b: u64) {
   claim every k in 0..64 { has_bit(a | b, k) == (has_bit(a, k) or has_bit(b, k)) } by bits
 }
+
+pub proof fn of_one_more(word: u64, added: Int) {
+  require 0 <= added < 64
+  claim every k in 0..64 {
+    has_bit(word | (u64(1) << added), k) == (has_bit(word, k) or k == added)
+  } by bits
+}

@@ -45,18 +45,67 @@ pub spec fn StateSet.has(self, state: Heap) -> Bool {
 }
 
 pub fn StateSet.of(problem: Problem, region: Region, states: [Heap]) -> StateSet {
+  proved require every state in states { state.is_drawable() }
+  claim every state: Heap { result.has(state) == states.has(state) }
+
   numbering = Heads.new(problem.sizes, heads.cut_for(region, states.size))
   var batch = Batch.new(), pile = Pile {}
-  for state in states { _ = batch.add(numbering, state) }
+  for at, state in states {
+    invariant every other: Heap { batch.has(numbering, other) == states[..at].has(other) }
+
+    _ = batch.add(numbering, state)
+  }
+
   pile.add(batch)
   pile.into_set(numbering)
 }
 
 pub fn StateSet.list(self) -> List<Heap> {
+  claim every state: Heap { result.has(state) == @has(state) }
+
   var states = List<Heap>()
   for tail, groups in @tails {
-    for group in groups {
-      each_member(group, number => states.push(tail.with_blocks_of(@heads.heaps[number])))
+    invariant every state in states { @has(state) }
+    invariant every done: Heap {
+      every number in 0..max_heads {
+        if not _rest.has(done) and @holds(done, number) {
+          states.has(done.with_blocks_of(@heads.heaps[number]))
+        }
+      }
+    }
+
+    states.append(states_with(@heads, tail, groups))
+  }
+
+  states
+}
+
+fn states_with(numbering: Heads, tail: Heap, groups: [Group]) -> List<Heap> {
+  claim every state: Heap {
+    result.has(state) == any number in 0..numbering.heaps.size {
+      have(groups, number) and numbering.joins(tail, number, state)
+    }
+  }
+
+  var states = List<Heap>()
+  for at, group in groups {
+    invariant every state: Heap {
+      states.has(state) == any number in 0..numbering.heaps.size {
+        have(groups[..at], number) and numbering.joins(tail, number, state)
+      }
+    }
+
+    for lane in 0..group_size {
+      invariant every state: Heap {
+        states.has(state) == any number in 0..numbering.heaps.size {
+          (have(groups[..at], number)
+              or (group.has(number) and number < group_size * group.index + lane))
+            and numbering.joins(tail, number, state)
+        }
+      }
+
+      if (group.members >> lane) & 1 == 0 { continue }
+      states.push(tail.with_blocks_of(numbering.heaps[group_size * Int(group.index) + lane]))
     }
   }
 
@@ -79,8 +128,26 @@ const recent_bits = 13
 // one has taken its place. Then the group just gets a second entry. The first entry matches no
 // heap.
 pub type Batch { entries: List<Entry>, recent: List<u32>, pub readonly count: Size = 0 }
+  claim @entries.size > 0 and @entries[0].group.index == u16.max_value()
+
+pub spec fn Batch.holds(self, tail: Heap, number: Int) -> Bool {
+  any entry in @entries { entry.tail == tail and entry.group.has(number) }
+}
+
+pub spec fn Batch.has(self, numbering: Heads, state: Heap) -> Bool {
+  any tail: Heap {
+    any number in 0..max_heads {
+      @holds(tail, number) and numbering.joins(tail, number, state)
+    }
+  }
+}
 
 pub fn Batch.new() -> Batch {
+  claim result.count == 0
+  claim every tail: Heap {
+    every number in 0..max_heads { not result.holds(tail, number) }
+  }
+
   Batch {
     entries: [Entry { tail: heap.empty, group: Group { index: u16.max_value(), members: 0 } }],
     recent: List.filled(1 << recent_bits, u32(0)),
@@ -89,7 +156,29 @@ pub fn Batch.new() -> Batch {
 
 // Returns a receipt, from which `heap_for` gives the heap back.
 pub inline fn Batch.add(edit self, numbering: Heads, state: Heap) -> Int {
+  claim @count == old @count + 1
+  claim if state.is_drawable() {
+    every other: Heap {
+      @has(numbering, other) == ((old self).has(numbering, other) or other == state)
+    }
+  }
+
   (number, tail) = numbering.split(state)
+  receipt = @add_member(tail, number)
+  prove @holds(tail, number)
+  receipt
+}
+
+inline fn Batch.add_member(edit self, tail: Heap, number: Int) -> Int {
+  require 0 <= number < max_heads
+  claim @count == old @count + 1
+  claim every other_tail: Heap {
+    every other in 0..max_heads {
+      @holds(other_tail, other)
+        == ((old self).holds(other_tail, other) or (other_tail == tail and other == number))
+    }
+  }
+
   index = u16(number / group_size)
   hash =
     ((tail.used +% u64(index)) *% 0x9e37_79b9_7f4a_7c15) +% (tail.starts *% 0xc2b2_ae3d_27d4_eb4f)
@@ -105,7 +194,10 @@ pub inline fn Batch.add(edit self, numbering: Heads, state: Heap) -> Int {
     @entries.push(Entry { tail, group: Group { index, members: 0 } })
   }
 
+  prove @entries[at].tail == tail and @entries[at].group.index == index
+  proof bits.of_one_more(@entries[at].group.members, number % group_size)
   @entries[at].group.members |= u64(1) << (number % group_size)
+  prove @entries[at].group.has(number)
   @count += 1
   group_size * at + number % group_size
 }
@@ -126,11 +218,46 @@ pub fn Batch.heap_for(self, numbering: Heads, receipt: Int) -> Heap {
 // The batches so far. A tail's groups are in no order, and may repeat.
 pub type Pile { tails: Map<Heap, List<Group>> = Map(), listed_count: Int = 0 }
 
-pub fn Pile.new() -> Pile { Pile {} }
+pub fn Pile.new() -> Pile {
+  claim every tail: Heap {
+    every number in 0..max_heads { not result.holds(tail, number) }
+  }
+
+  Pile {}
+}
 
 pub fn Pile.add(edit self, batch: Batch) {
-  for entry in batch.entries[1..] { @tails.get_or_insert(entry.tail, []).push(entry.group) }
+  claim every tail: Heap {
+    every number in 0..max_heads {
+      @holds(tail, number) == ((old self).holds(tail, number) or batch.holds(tail, number))
+    }
+  }
+
+  for at in 1..batch.entries.size {
+    invariant every tail: Heap {
+      every number in 0..max_heads {
+        @holds(tail, number)
+          == ((old self).holds(tail, number) or any done in 0..at {
+            batch.entries[done].tail == tail and batch.entries[done].group.has(number)
+          })
+      }
+    }
+
+    @add_group(batch.entries[at].tail, batch.entries[at].group)
+  }
+
   @listed_count += batch.count
+}
+
+inline fn Pile.add_group(edit self, tail: Heap, group: Group) {
+  claim every other: Heap {
+    every number in 0..max_heads {
+      @holds(other, number)
+        == ((old self).holds(other, number) or (other == tail and group.has(number)))
+    }
+  }
+
+  @tails.get_or_insert(tail, []).push(group)
 }
 
 pub spec fn Pile.holds(self, tail: Heap, number: Int) -> Bool {
