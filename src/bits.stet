@@ -10,3 +10,11 @@ pub proof fn of_one_more(word: u64, added: Int) {
     has_bit(word | (u64(1) << added), k) == (has_bit(word, k) or k == added)
   } by bits
 }
+
+pub proof fn of_lowest_cleared(word: u64) {
+  require word != 0
+  claim has_bit(word, word.trailing_zeros()) by bits
+  claim every k in 0..64 {
+    has_bit(word & (word - 1), k) == (has_bit(word, k) and k != word.trailing_zeros())
+  } by bits
+}

@@ -4,7 +4,7 @@
 // instruction. A move among a head's blocks keeps the tail, so once the bits have been transposed,
 // it's checked for 64 tails with one instruction.
 import parallel
-import ./head_moves { HeadMoves, chosen_gap, each_free }
+import ./head_moves { HeadMoves, chosen_gap }
 import ./heads { group_size }
 import ./heap { Heap, prefers }
 import ./problem { ByteCount, Problem, Region }
@@ -37,12 +37,17 @@ pub fn is_closed(problem: Problem, region: Region, set: StateSet) -> Bool {
 
   var is_present = List.filled(set.heads.heaps.size / group_size, false), tails = List<Tail>()
   for blocks, groups in set.tails {
+    if blocks.used >> region != 0 { return false }
     for group in groups { is_present[group.index] = true }
     tails.push(Tail { blocks, groups })
   }
 
   moves = parallel.filled_by(is_present.size, index => {
-    if is_present[index] { HeadMoves.of(set.heads, index, problem, sizes) } else { HeadMoves {} }
+    if is_present[index] {
+      HeadMoves.of(set.heads, index, problem.policy, sizes)
+    } else {
+      HeadMoves {}
+    }
   })
 
   // Tails that have as many heads go together, so that few of the transposed bits are wasted.
@@ -75,21 +80,22 @@ simd fn Checker.stays_inside(self, tails: [Tail]) -> Bool {
 }
 
 fn Checker.tail_frees_stay(self, tail: Tail) -> Bool {
-  var stays = true
-  each_free(tail.blocks, @problem, freed => {
-    stays = stays and covers(@set, freed, tail.groups, group => group.members)
-  })
+  var starts = tail.blocks.starts
+  while starts != 0 {
+    freed = tail.blocks.without_block(starts.trailing_zeros())
+    if not covers(@set, freed, tail.groups, group => group.members) { return false }
+    starts &= starts - 1
+  }
 
-  stays
+  true
 }
 
 inline fn Checker.head_frees_stay(self, holders: [Mask], present: [Int]) -> Bool {
   var leaks: Mask = 0
   for index in present {
-    frees = @moves[index].frees[..]
-    blocks = frees.size / group_size
-    for n, holding in holders.chunk(index, group_size) {
-      for freed in frees.chunk(n, blocks) { leaks |= holding & ~holders_of(holders, freed) }
+    holding = holders.chunk(index, group_size)
+    for freed in @moves[index].frees {
+      for lane in 0..group_size { leaks |= holding[lane] & ~holders_of(holders, freed[lane]) }
     }
   }
 

@@ -114,6 +114,20 @@ pub fn Heap.with_block(self, start: Int, size: ByteCount) -> Heap {
   Heap { used: @used | span(start, start + size), starts: @starts | span(start, start + 1) }
 }
 
+// What's left when the block at this address is freed.
+pub inline fn Heap.without_block(self, address: Int) -> Heap {
+  require 0 <= address < 64
+
+  @without_block_from(u64(1) << address)
+}
+
+// The same, given the bit of the block's first byte. The sum carries along the block's bytes.
+pub inline fn Heap.without_block_from(self, first: u64) -> Heap {
+  run = (@used & ~@starts) | first
+  block = run & ~(run +% first)
+  Heap { used: @used & ~block, starts: @starts & ~block }
+}
+
 // Puts together two heaps whose blocks don't overlap.
 pub inline fn Heap.with_blocks_of(self, other: Heap) -> Heap {
   Heap { used: @used | other.used, starts: @starts | other.starts }
@@ -167,20 +181,6 @@ pub fn Heap.from_picture(picture: [u8], region: Region) -> Heap? {
 }
 
 // The rest of this file has the words that the claims use, and their lemmas.
-
-// What's left when the block at this address is freed.
-pub spec fn Heap.without_block(self, address: Int) -> Heap {
-  require 0 <= address < 64
-
-  @without_block_from(u64(1) <<% address)
-}
-
-// The same, given the bit of the block's first byte. The sum carries along the block's bytes.
-pub spec fn Heap.without_block_from(self, first: u64) -> Heap {
-  run = (@used & ~@starts) | first
-  block = run & ~(run +% first)
-  Heap { used: @used & ~block, starts: @starts & ~block }
-}
 
 pub spec fn is_vacant(heap: Heap, start: Int, end: Int, region: Int) -> Bool {
   0 <= start <= end <= region and every address in start..end { not heap.is_used(address) }
@@ -258,6 +258,24 @@ spec fn removes_block(before: Heap, after: Heap, start: Int, end: Int) -> Bool {
   }
 }
 
+pub proof fn room_is_free(heap: Heap, size: ByteCount, region: Int) {
+  require 0 <= region <= 63, heap.used >> region == 0
+  claim if has_room(heap, size, region) { heap.live_bytes() + size <= region }
+
+  prove every start in 0..region {
+    if is_vacant(heap, start, start + size, region) { heap.live_bytes() + size <= region }
+  } by {
+    fills_vacant_bytes(heap.used, start, start + size)
+    prove span(start, start + size) >> region == 0 by bits
+    fits_in_region(heap.used, span(start, start + size), region)
+  }
+}
+
+proof fn fits_in_region(a: u64, b: u64, region: Int) {
+  require 0 <= region <= 63, a >> region == 0, b >> region == 0
+  claim (a | b).count_ones() <= region by bits
+}
+
 proof fn fills_vacant_bytes(used: u64, start: Int, end: Int) {
   require 0 <= start < end <= 64, every address in start..end { not has(used, address) }
   claim (used | span(start, end)).count_ones() == used.count_ones() + end - start
@@ -294,5 +312,22 @@ proof fn spans_block(heap: Heap, start: Int, end: Int) {
 
   require heap.is_start(end) or not heap.is_used(end)
   claim heap.without_block(start)
-    == Heap { used: heap.used & ~span(start, end), starts: heap.starts & ~span(start, end) } by bits
+    == Heap { used: heap.used & ~span(start, end), starts: heap.starts & ~span(start, end) }
+
+  first = u64(1) <<% start
+  run = (heap.used & ~heap.starts) | first
+  prove every i in 0..64 {
+    has(run, i) == (i == start or (heap.is_used(i) and not heap.is_start(i)))
+  } by bits
+
+  carries_along(run, start, end)
+}
+
+proof fn carries_along(run: u64, start: Int, end: Int) {
+  require 0 <= start < end <= 64, not has(run, end)
+  require every i in 0..64 {
+    if start <= i < end { has(run, i) }
+  }
+
+  claim run & ~(run +% (u64(1) <<% start)) == span(start, end) by bits
 }
