@@ -9,6 +9,7 @@ import ./heads { group_size }
 import ./heap { Heap, prefers }
 import ./problem { ByteCount, Problem, Region }
 import ./state_set { Group, StateSet }
+import ./transposing { transpose }
 
 // `sizes` are those that are ever legal, and `moves` has the groups of heads that are in the set.
 type Checker {
@@ -233,33 +234,4 @@ inline fn covers(set: StateSet, tail: Heap, groups: [Group], wanted: fn(Group) -
   }
 
   missing == 0
-}
-
-// Swaps bit j of word i with bit i of word j. Returns false if they're all 0.
-simd fn transpose(edit words: [u64]) -> Bool {
-  require words.size == 64
-
-  var any_bits: u64 = 0
-  for word in words { any_bits |= word }
-  if any_bits == 0 { return false }
-  swap_quarters<32>(edit words, 0x0000_0000_ffff_ffff)
-  swap_quarters<16>(edit words, 0x0000_ffff_0000_ffff)
-  swap_quarters<8>(edit words, 0x00ff_00ff_00ff_00ff)
-  swap_quarters<4>(edit words, 0x0f0f_0f0f_0f0f_0f0f)
-  swap_quarters<2>(edit words, 0x3333_3333_3333_3333)
-  swap_quarters<1>(edit words, 0x5555_5555_5555_5555)
-  true
-}
-
-// In each square whose sides are twice `half`, swaps the two quarters that are off the diagonal.
-inline fn swap_quarters<half>(edit words: [u64], low_bits: u64) {
-  require words.size == 64
-
-  for base in 0..64 by 2 * half {
-    for i in base..base + half {
-      moved = ((words[i] >> half) ^ words[i + half]) & low_bits
-      words[i] ^= moved <<% half
-      words[i + half] ^= moved
-    }
-  }
 }

@@ -89,11 +89,3 @@ test "a size that's above the region fails at once, unless it's above the ceilin
   expect not compare(Problem { sizes: [huge], ceiling: huge, policy: :first_fit }, 63, 3, states)
   expect compare(Problem { sizes: [huge], ceiling: huge - 1, policy: :first_fit }, 63, 3, states)
 }
-
-test "transposing swaps each bit with its mirror image" (words: [u64; 64]) {
-  var swapped = words
-  _ = transpose(edit swapped)
-  for i in 0..64 {
-    for j in 0..64 { expect (swapped[i] >> j) & 1 == (words[j] >> i) & 1 }
-  }
-}
