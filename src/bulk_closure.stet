@@ -4,9 +4,10 @@
 // instruction. A move among a head's blocks keeps the tail, so once the bits have been transposed,
 // it's checked for 64 tails with one instruction.
 import parallel
-import ./head_moves { HeadMoves, chosen_gap }
+import ./head_moves { HeadMoves }
 import ./heads { group_size }
-import ./heap { Heap, prefers }
+import ./heap { Heap }
+import ./offers { Mask, Offers }
 import ./problem { ByteCount, Problem, Region }
 import ./state_set { Group, StateSet }
 import ./transposing { transpose }
@@ -19,9 +20,6 @@ type Checker {
   sizes: List<ByteCount>,
   moves: List<HeadMoves>,
 }
-
-// A mask has a bit for each of the tails that are being checked together.
-type Mask = u64
 
 data Tail { blocks: Heap, groups: [Group] }
 
@@ -106,54 +104,6 @@ inline fn Checker.head_frees_stay(self, holders: [Mask], present: [Int]) -> Bool
 // None of the tails has a head that's beyond the list.
 inline fn holders_of(holders: [Mask], head: u32) -> Mask { holders.get(head) else 0 }
 
-// A state has three kinds of gap. From the lowest up, they're the inner gaps below its head's last
-// block, the middle gap between its head and its tail, and the upper gaps above its tail's first
-// block. This says which the tails choose for one size, for heads that end at one address.
-data Choice {
-  // by the size of the best inner gap
-  inner_if: [Mask; heads.max_cut + 1] = [0; heads.max_cut + 1],
-  otherwise_middle: Mask = 0,
-}
-
-// What the tails do with a request for one size.
-data Offers {
-  legal_with: [Mask; heads.max_cut + 1] = [0; heads.max_cut + 1],  // by the head's live bytes
-  choices: [Choice; heads.max_cut + 1] = [Choice {}; heads.max_cut + 1],  // by the head's end
-  upper_starts: [Int?; 64] = [none; 64],
-}
-
-fn Checker.offers(self, tails: [Tail], size: ByteCount) -> Offers {
-  var offers = Offers {}
-  (cut, policy) = (@set.heads.cut, @problem.policy)
-  for n, tail in tails {
-    bit = Mask(1) << n
-    spare = @problem.ceiling - size - tail.blocks.live_bytes()
-    if spare < 0 { continue }
-    for live in 0..=min(spare, cut) { offers.legal_with[live] |= bit }
-
-    first = min(tail.blocks.used.trailing_zeros(), @region)
-    filled_below = Heap { ..tail.blocks, used: tail.blocks.used | ((u64(1) << first) - 1) }
-    upper = chosen_gap(filled_below, size, policy, @region)
-    offers.upper_starts[n] = upper.map(gap => gap.0)
-    upper_gap = upper.map(gap => gap.1) else 0
-    for end in 0..=min(first, cut) {
-      edit choice = offers.choices[end]
-      middle_gap = first - end
-      is_middle =
-        middle_gap >= size and (upper is none or not prefers(policy, upper_gap, middle_gap))
-      choice.otherwise_middle |= Mask(is_middle) << n
-      later_gap = if is_middle { middle_gap } else { upper_gap }
-      for inner_gap in size..end {
-        choice.inner_if[inner_gap] |= Mask(
-          (later_gap == 0) | (not prefers(policy, later_gap, inner_gap))
-        ) << n
-      }
-    }
-  }
-
-  offers
-}
-
 inline fn Checker.requests_stay(
   self,
   tails: [Tail],
@@ -162,7 +112,7 @@ inline fn Checker.requests_stay(
   present: [Int],
 ) -> Bool {
   size = @sizes[nth]
-  offers = @offers(tails, size)
+  offers = Offers.of(tails.map(tail => tail.blocks), size, @problem, @region, @set.heads.cut)
   asking = present.filter(index => offers.legal_with[@moves[index].live_bytes] != 0)
   last = asking.last() else return true
 
@@ -198,7 +148,7 @@ inline fn Checker.requests_stay(
   for n, tail in tails {
     groups = tail.groups[..tail.groups.partition_point(group => group.index <= last)]
     if (any_upper >> n) & 1 == 1 {
-      start = offers.upper_starts[n] else return false  // The request finds no room.
+      (start, _) = offers.uppers[n] else return false  // The request finds no room.
       next = tail.blocks.with_block(start, size)
       if not covers(@set, next, groups, group => upper[group_size * Int(group.index) + n]) {
         return false

@@ -1,4 +1,4 @@
-// Why a heap's moves can be worked out from its head and its tail separately. It's all proof.
+// Why a heap's moves can be worked out from its head and its tail separately. Most of it is proof.
 import ./heap { Heap, has_room, is_choice, is_gap, is_vacant, prefers, rank }
 import ./problem { ByteCount, Policy, Problem, Region }
 
@@ -54,7 +54,7 @@ proof fn frees_from_bit(head: Heap, tail: Heap, first: u64) {
 }
 
 // The tail, with every byte below its first block taken.
-pub spec fn filled_below(tail: Heap, first: Int) -> Heap {
+pub fn filled_below(tail: Heap, first: Int) -> Heap {
   require 0 <= first < 64
 
   Heap { ..tail, used: tail.used | ((u64(1) <<% first) -% 1) }
@@ -177,7 +177,7 @@ proof fn chosen_is_ahead(
   prove is_vacant(state, from, from + size, region)
 }
 
-pub spec fn size_of(gap: (Int, Int)?) -> Int {
+pub fn size_of(gap: (Int, Int)?) -> Int {
   if gap is some((_, size)) { size } else { 0 }
 }
 

@@ -188,7 +188,7 @@ pub spec fn Request.describes(
   end = head.used.bit_width()
   is_chosen(@inner_choice(), head, size, policy, end)
     and (@inner_gap == 0
-      or (@inner_gap <= heads.max_cut
+      or (@inner_gap < end
         and size <= @inner_gap <= 64 - @inner_start
         and leads_to(numbering, @inner, head.with_block(@inner_start, size))))
     and if @appended is some(number) {
