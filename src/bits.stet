@@ -18,3 +18,11 @@ pub proof fn of_lowest_cleared(word: u64) {
     has_bit(word & (word - 1), k) == (has_bit(word, k) and k != word.trailing_zeros())
   } by bits
 }
+
+pub proof fn of_subset(part: u64, whole: u64) {
+  claim if part & ~whole == 0 {
+    every k in 0..64 {
+      if has_bit(part, k) { has_bit(whole, k) }
+    }
+  } by bits
+}

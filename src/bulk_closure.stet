@@ -7,6 +7,7 @@ import parallel
 import ./head_moves { HeadMoves }
 import ./heads { group_size }
 import ./heap { Heap }
+import ./holders { Holders, Tail }
 import ./offers { Mask, Offers }
 import ./problem { ByteCount, Problem, Region }
 import ./state_set { Group, StateSet }
@@ -21,12 +22,10 @@ type Checker {
   moves: List<HeadMoves>,
 }
 
-data Tail { blocks: Heap, groups: [Group] }
-
 pub fn is_closed(problem: Problem, region: Region, set: StateSet) -> Bool {
   require set.heads.cut <= region
 
-  if not covers(set, heap.empty, [Group { index: 0, members: 1 }], group => group.members) {
+  if not set.covers(heap.empty, [Group { index: 0, members: 1 }], group => group.members) {
     return false
   }
 
@@ -58,21 +57,10 @@ pub fn is_closed(problem: Problem, region: Region, set: StateSet) -> Bool {
 
 // Says whether every legal move from these tails' states leads to a state in the set.
 simd fn Checker.stays_inside(self, tails: [Tail]) -> Bool {
-  // holders[n] has the tails that have head n.
-  width = tails.map(tail => Int(tail.groups[tail.groups.size - 1].index) + 1).max() else 0
-  var holders = List.filled(group_size * width, Mask(0))
-  for n, tail in tails {
-    for group in tail.groups { holders[group_size * Int(group.index) + n] = group.members }
-  }
-
-  var present = List<Int>()
-  for index in 0..width {
-    if transpose(edit holders.chunk(index, group_size)) { present.push(index) }
-  }
-
-  if not @head_frees_stay(holders, present) { return false }
+  holders = Holders.of(tails)
+  if not @head_frees_stay(holders) { return false }
   for nth in 0..@sizes.size {
-    if not @requests_stay(tails, nth, holders, present) { return false }
+    if not @requests_stay(tails, nth, holders) { return false }
   }
 
   tails.all(tail => @tail_frees_stay(tail))
@@ -82,38 +70,29 @@ fn Checker.tail_frees_stay(self, tail: Tail) -> Bool {
   var starts = tail.blocks.starts
   while starts != 0 {
     freed = tail.blocks.without_block(starts.trailing_zeros())
-    if not covers(@set, freed, tail.groups, group => group.members) { return false }
+    if not @set.covers(freed, tail.groups, group => group.members) { return false }
     starts &= starts - 1
   }
 
   true
 }
 
-inline fn Checker.head_frees_stay(self, holders: [Mask], present: [Int]) -> Bool {
+inline fn Checker.head_frees_stay(self, holders: Holders) -> Bool {
   var leaks: Mask = 0
-  for index in present {
-    holding = holders.chunk(index, group_size)
+  for index in holders.present {
+    holding = holders.masks.chunk(index, group_size)
     for freed in @moves[index].frees {
-      for lane in 0..group_size { leaks |= holding[lane] & ~holders_of(holders, freed[lane]) }
+      for lane in 0..group_size { leaks |= holding[lane] & ~holders.of_head(freed[lane]) }
     }
   }
 
   leaks == 0
 }
 
-// None of the tails has a head that's beyond the list.
-inline fn holders_of(holders: [Mask], head: u32) -> Mask { holders.get(head) else 0 }
-
-inline fn Checker.requests_stay(
-  self,
-  tails: [Tail],
-  nth: Int,
-  holders: [Mask],
-  present: [Int],
-) -> Bool {
+inline fn Checker.requests_stay(self, tails: [Tail], nth: Int, holders: Holders) -> Bool {
   size = @sizes[nth]
   offers = Offers.of(tails.map(tail => tail.blocks), size, @problem, @region, @set.heads.cut)
-  asking = present.filter(index => offers.legal_with[@moves[index].live_bytes] != 0)
+  asking = holders.present.filter(index => offers.legal_with[@moves[index].live_bytes] != 0)
   last = asking.last() else return true
 
   // The new block may belong to the tail, by crossing the cut or by going in an upper gap. These
@@ -125,12 +104,12 @@ inline fn Checker.requests_stay(
     legal = offers.legal_with[moves.live_bytes]
     for n, request in moves.requests[nth] {
       (head, end) = (group_size * index + n, moves.ends[n])
-      asked = holders[head] & legal
+      asked = holders.masks[head] & legal
       inner = asked & offers.choices[end].inner_if[request.inner_gap]
       middle = asked & ~inner & offers.choices[end].otherwise_middle
-      leaks |= inner & ~holders_of(holders, request.inner)
+      leaks |= inner & ~holders.of_head(request.inner)
       if request.appended is some(appended) {
-        leaks |= middle & ~holders_of(holders, appended)
+        leaks |= middle & ~holders.of_head(appended)
       } else {
         crossing[head] = middle
         any_crossing[end] |= middle
@@ -150,14 +129,14 @@ inline fn Checker.requests_stay(
     if (any_upper >> n) & 1 == 1 {
       (start, _) = offers.uppers[n] else return false  // The request finds no room.
       next = tail.blocks.with_block(start, size)
-      if not covers(@set, next, groups, group => upper[group_size * Int(group.index) + n]) {
+      if not @set.covers(next, groups, group => upper[group_size * Int(group.index) + n]) {
         return false
       }
     }
 
     for end, tails_crossing in any_crossing {
       if (tails_crossing >> n) & 1 == 0 { continue }
-      is_covered = covers(@set, tail.blocks.with_block(end, size), groups, group => {
+      is_covered = @set.covers(tail.blocks.with_block(end, size), groups, group => {
         crossing[group_size * Int(group.index) + n] & @moves[group.index].ending_at[end]
       })
 
@@ -166,22 +145,4 @@ inline fn Checker.requests_stay(
   }
 
   true
-}
-
-// Says whether the set has this tail with each of the heads that `wanted` picks from the groups.
-inline fn covers(set: StateSet, tail: Heap, groups: [Group], wanted: fn(Group) -> u64) -> Bool {
-  listed: [Group] = if set.tails.get(tail) is some(found) { found } else { [] }
-  var at = 0, missing: u64 = 0
-  for group in groups {
-    while at < listed.size and listed[at].index < group.index { at += 1 }
-    members = if at < listed.size and listed[at].index == group.index {
-      listed[at].members
-    } else {
-      0
-    }
-
-    missing |= wanted(group) & ~members
-  }
-
-  missing == 0
 }

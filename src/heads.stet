@@ -184,6 +184,7 @@ pub inline fn Heads.number_of(self, head: Heap) -> Int {
 
 // Returns a bit for each number in the group that `goes_with` the tail.
 pub inline fn Heads.going_with(self, tail: Heap, index: u16) -> u64 {
+  claim result == 0 or group_size * (index + 1) <= @heaps.size
   claim every lane in 0..64 {
     if has_bit(result, lane) { @goes_with(tail, group_size * index + lane) }
   }

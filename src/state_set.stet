@@ -22,9 +22,12 @@ pub spec fn is_in_order(groups: [Group]) -> Bool {
 
 // No group is empty, no member's number is left over, and the tail overlaps none of the heads.
 pub spec fn suit(numbering: Heads, tail: Heap, groups: [Group]) -> Bool {
-  (every group in groups { group.members != 0 }) and every number in 0..max_heads {
-    if have(groups, number) { numbering.goes_with(tail, number) }
-  }
+  (every group in groups {
+    group.members != 0 and group_size * (group.index + 1) <= numbering.heaps.size
+  })
+    and every number in 0..max_heads {
+      if have(groups, number) { numbering.goes_with(tail, number) }
+    }
 }
 
 pub spec fn Group.has(self, number: Int) -> Bool { has_bit(@members, number - group_size * @index) }
@@ -110,6 +113,42 @@ fn states_with(numbering: Heads, tail: Heap, groups: [Group]) -> List<Heap> {
   }
 
   states
+}
+
+// Says whether the set has this tail with each of the heads that `wanted` picks from the groups.
+pub inline fn StateSet.covers(self, tail: Heap, groups: [Group], wanted: fn(Group) -> u64) -> Bool {
+  claim if result {
+    every group in groups { @holds_all(tail, group.index, wanted(group)) }
+  }
+
+  listed: [Group] = if @tails.get(tail) is some(found) { found } else { [] }
+  var at = 0, missing: u64 = 0
+  for next, group in groups {
+    invariant 0 <= at <= listed.size
+    invariant if missing == 0 {
+      every done in 0..next { @holds_all(tail, groups[done].index, wanted(groups[done])) }
+    }
+
+    while at < listed.size and listed[at].index < group.index { at += 1 }
+    members = if at < listed.size and listed[at].index == group.index {
+      listed[at].members
+    } else {
+      0
+    }
+
+    asked = wanted(group)
+    proof bits.of_subset(asked, members)
+    prove if asked & ~members == 0 { @holds_all(tail, group.index, asked) }
+    missing |= asked & ~members
+  }
+
+  missing == 0
+}
+
+pub spec fn StateSet.holds_all(self, tail: Heap, index: Int, members: u64) -> Bool {
+  every lane in 0..group_size {
+    if has_bit(members, lane) { @holds(tail, group_size * index + lane) }
+  }
 }
 
 pub inline fn each_member(group: Group, visit: fn(Int)) {
