@@ -26,3 +26,7 @@ pub proof fn of_subset(part: u64, whole: u64) {
     }
   } by bits
 }
+
+pub proof fn of_and(a: u64, b: u64) {
+  claim every k in 0..64 { has_bit(a & b, k) == (has_bit(a, k) and has_bit(b, k)) } by bits
+}

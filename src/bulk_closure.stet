@@ -4,6 +4,7 @@
 // instruction. A move among a head's blocks keeps the tail, so once the bits have been transposed,
 // it's checked for 64 tails with one instruction.
 import parallel
+import ./exits { Exits }
 import ./head_moves { HeadMoves }
 import ./heads { group_size }
 import ./heap { Heap }
@@ -11,7 +12,6 @@ import ./holders { Holders, Tail }
 import ./offers { Mask, Offers }
 import ./problem { ByteCount, Problem, Region }
 import ./state_set { Group, StateSet }
-import ./transposing { transpose }
 
 // `sizes` are those that are ever legal, and `moves` has the groups of heads that are in the set.
 type Checker {
@@ -92,56 +92,37 @@ inline fn Checker.head_frees_stay(self, holders: Holders) -> Bool {
 inline fn Checker.requests_stay(self, tails: [Tail], nth: Int, holders: Holders) -> Bool {
   size = @sizes[nth]
   offers = Offers.of(tails.map(tail => tail.blocks), size, @problem, @region, @set.heads.cut)
-  asking = holders.present.filter(index => offers.legal_with[@moves[index].live_bytes] != 0)
-  last = asking.last() else return true
-
-  // The new block may belong to the tail, by crossing the cut or by going in an upper gap. These
-  // are filled in by head, and then transposed to give each tail's heads.
-  var crossing = List.filled(group_size * (last + 1), Mask(0)), upper = copy crossing
-  var any_crossing = [Mask(0); heads.max_cut + 1], any_upper: Mask = 0, leaks: Mask = 0
-  for index in asking {
-    moves = @moves[index]
-    legal = offers.legal_with[moves.live_bytes]
-    for n, request in moves.requests[nth] {
-      (head, end) = (group_size * index + n, moves.ends[n])
-      asked = holders.masks[head] & legal
-      inner = asked & offers.choices[end].inner_if[request.inner_gap]
-      middle = asked & ~inner & offers.choices[end].otherwise_middle
-      leaks |= inner & ~holders.of_head(request.inner)
-      if request.appended is some(appended) {
-        leaks |= middle & ~holders.of_head(appended)
-      } else {
-        crossing[head] = middle
-        any_crossing[end] |= middle
-      }
-
-      upper[head] = asked & ~inner & ~middle
-      any_upper |= upper[head]
-    }
-
-    _ = transpose(edit crossing.chunk(index, group_size))
-    _ = transpose(edit upper.chunk(index, group_size))
+  exits = Exits.of(@moves, nth, offers, holders) else return false
+  for n, tail in tails {
+    if not @exits_stay(tail, n, size, offers, exits) { return false }
   }
 
-  if leaks != 0 { return false }
-  for n, tail in tails {
-    groups = tail.groups[..tail.groups.partition_point(group => group.index <= last)]
-    if (any_upper >> n) & 1 == 1 {
-      (start, _) = offers.uppers[n] else return false  // The request finds no room.
-      next = tail.blocks.with_block(start, size)
-      if not @set.covers(next, groups, group => upper[group_size * Int(group.index) + n]) {
-        return false
-      }
-    }
+  true
+}
 
-    for end, tails_crossing in any_crossing {
-      if (tails_crossing >> n) & 1 == 0 { continue }
-      is_covered = @set.covers(tail.blocks.with_block(end, size), groups, group => {
-        crossing[group_size * Int(group.index) + n] & @moves[group.index].ending_at[end]
-      })
+inline fn Checker.exits_stay(
+  self,
+  tail: Tail,
+  n: Int,
+  size: ByteCount,
+  offers: Offers,
+  exits: Exits,
+) -> Bool {
+  squares = exits.squares[..]
+  groups = tail.groups[..tail.groups.partition_point(group => group.index < squares.size)]
+  if (exits.takers.upper >> n) & 1 == 1 {
+    (start, _) = offers.uppers[n] else return false  // The request finds no room.
+    next = tail.blocks.with_block(start, size)
+    if not @set.covers(next, groups, group => squares[group.index].upper[n]) { return false }
+  }
 
-      if not is_covered { return false }
-    }
+  for end, takers in exits.takers.crossing {
+    if (takers >> n) & 1 == 0 { continue }
+    is_covered = @set.covers(tail.blocks.with_block(end, size), groups, group => {
+      squares[group.index].crossing[n] & @moves[group.index].ending_at[end]
+    })
+
+    if not is_covered { return false }
   }
 
   true
