@@ -111,6 +111,9 @@ pub table prefers(policy: Policy, later: Int, earlier: Int) -> Bool {
 
 // The bytes have to be free.
 pub fn Heap.with_block(self, start: Int, size: ByteCount) -> Heap {
+  require 0 <= start <= 64 - size
+  claim never panics
+
   Heap { used: @used | span(start, start + size), starts: @starts | span(start, start + 1) }
 }
 

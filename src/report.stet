@@ -16,8 +16,7 @@ pub type Report { pub readonly problem: Problem, pub readonly verdicts: Map<Regi
   claim every region, verdict in @verdicts {
     if verdict is :unsafe(_) { not is_safe(@problem, region) }
   }
-  // This rests on the bulk checker, which isn't proved.
-  tested claim every region, verdict in @verdicts {
+  claim every region, verdict in @verdicts {
     if verdict is :safe(_) { is_safe(@problem, region) }
   }
 
@@ -31,7 +30,7 @@ pub fn Report.add(edit self, finding: Finding) {
     @verdicts.get(finding.region) == verdict_of(finding.evidence)
   }
 
-  tested claim if succeeds and finding.evidence is :safe(states) {
+  claim if succeeds and finding.evidence is :safe(states) {
     closure.is_closed(@problem, finding.region, states.list())
   }
 
@@ -65,7 +64,7 @@ pub fn Report.smallest_safe(self) -> Region? {
       and every region in 1..smallest { not is_safe(@problem, region) }
   }
 
-  tested claim if result is some(smallest) { is_safe(@problem, smallest) }
+  claim if result is some(smallest) { is_safe(@problem, smallest) }
 
   claim every candidate: Region {
     if @verdicts.get(candidate) is some(:safe(_))
