@@ -1,14 +1,16 @@
-// What the operators on words do to each bit. It's all proof.
+// What the operators on words do to each bit.
+
+pub inline fn with_bit(word: u64, index: Int, is_set: Bool = true) -> u64 {
+  require 0 <= index < 64
+  claim every k in 0..64 {
+    has_bit(result, k) == (has_bit(word, k) or (k == index and is_set))
+  } by bits
+
+  word | (u64(is_set) << index)
+}
 
 pub proof fn of_or(a: u64, b: u64) {
   claim every k in 0..64 { has_bit(a | b, k) == (has_bit(a, k) or has_bit(b, k)) } by bits
-}
-
-pub proof fn of_one_more(word: u64, added: Int) {
-  require 0 <= added < 64
-  claim every k in 0..64 {
-    has_bit(word | (u64(1) << added), k) == (has_bit(word, k) or k == added)
-  } by bits
 }
 
 pub proof fn of_lowest_cleared(word: u64) {
@@ -29,4 +31,14 @@ pub proof fn of_subset(part: u64, whole: u64) {
 
 pub proof fn of_and(a: u64, b: u64) {
   claim every k in 0..64 { has_bit(a & b, k) == (has_bit(a, k) and has_bit(b, k)) } by bits
+}
+
+pub proof fn are_same(a: u64, b: u64) {
+  require every k in 0..64 { has_bit(a, k) == has_bit(b, k) }
+  claim a == b by bits
+}
+
+pub proof fn are_below(word: u64, limit: Int) {
+  require 0 <= limit < 64
+  claim (word >> limit == 0) == every k in 0..64 { k < limit or not has_bit(word, k) } by bits
 }

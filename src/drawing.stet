@@ -1,4 +1,4 @@
-// Draws layouts as `Heap.draw` draws their heaps, but eight bits at a time.
+// Draws layouts as `Heap.picture` draws their heaps, but eight bits at a time.
 import ./layout { Layout }
 import ./problem { Region }
 

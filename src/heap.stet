@@ -1,5 +1,6 @@
 // What a move does to a heap, a byte at a time. This is the checker's account of the rules, so it's
 // written to be read and proved. The search has its own.
+import ./bits
 import ./problem { ByteCount, Move, Policy, Problem, Region }
 
 // Bit i of `used` says that byte i is in a block, and bit i of `starts` that it's a block's first.
@@ -156,31 +157,57 @@ fn span(start: Int, end: Int) -> u64 {
   (u64.max_value() >> (64 - (end - start))) << start
 }
 
-// Draws a character for each byte: # for the first of a block, = for the rest, and . if it's free.
-pub fn Heap.draw(self, region: Region, edit out: List<u8>) {
-  for address in 0..region {
-    out.push(if @is_start(address) { '#' } else if @is_used(address) { '=' } else { '.' })
-  }
+// A picture has a character for each byte: # for the first of a block, = for the rest, and . if
+// it's free.
+pub fn Heap.symbol_at(self, address: Int) -> u8 {
+  if @is_start(address) { '#' } else if @is_used(address) { '=' } else { '.' }
+}
+
+// The heap is inside the region, and the text has its picture at this offset.
+pub spec fn Heap.is_drawn(self, text: [u8], at: Int, region: Region) -> Bool {
+  @is_drawable()
+    and @used >> region == 0
+    and 0 <= at <= text.size - region
+    and every offset in at..at + region { text[offset] == @symbol_at(offset - at) }
 }
 
 pub fn Heap.picture(self, region: Region) -> Text {
-  var drawn = List<u8>()
-  @draw(region, edit drawn)
+  claim result.size == region
+  claim if @is_drawable() and @used >> region == 0 { @is_drawn(result.bytes, 0, region) }
+
+  drawn = List.filled_by(region, address => @symbol_at(address))
   drawn.into_text() else panic("a picture is ASCII")
 }
 
-// Returns none unless the picture is one that `draw` could have made of a heap's blocks.
 pub fn Heap.from_picture(picture: [u8], region: Region) -> Heap? {
+  claim every state: Heap {
+    (result == state) == (picture.size == region and state.is_drawn(picture, 0, region))
+  }
+
   if picture.size != region { return none }
   var heap = empty
   for address, symbol in picture {
+    invariant every i in 0..address { picture[i] is '#' | '=' | '.' }
+    invariant every i in 0..64 { has_bit(heap.used, i) == (i < address and picture[i] != '.') }
+    invariant every i in 0..64 {
+      has_bit(heap.starts, i) == (i < address and picture[i] == '#')
+    }
+
     if not (symbol is '#' | '=' | '.') { return none }
-    heap.used |= u64(symbol != '.') << address
-    heap.starts |= u64(symbol == '#') << address
+    heap.used = bits.with_bit(heap.used, address, symbol != '.')
+    heap.starts = bits.with_bit(heap.starts, address, symbol == '#')
   }
 
-  // Each = has to continue a block.
-  if heap.used & ~heap.starts & ~(heap.used << 1) == 0 { heap } else { none }
+  prove every state: Heap {
+    if state.is_drawn(picture, 0, region) { state == heap }
+  } by {
+    bits_of_drawn(state, picture, 0, region)
+    bits.are_same(state.used, heap.used)
+    bits.are_same(state.starts, heap.starts)
+  }
+
+  proof bits.are_below(heap.used, region)
+  if heap.is_drawable() { heap } else { none }
 }
 
 // The rest of this file has the words that the claims use, and their lemmas.
@@ -333,4 +360,29 @@ proof fn carries_along(run: u64, start: Int, end: Int) {
   }
 
   claim run & ~(run +% (u64(1) <<% start)) == span(start, end) by bits
+}
+
+proof fn bits_of_drawn(state: Heap, text: [u8], at: Int, region: Region) {
+  require state.is_drawn(text, at, region)
+  claim every i in 0..64 {
+    has_bit(state.used, i) == (i < region and text[at + i] != '.')
+  }
+
+  claim every i in 0..64 {
+    has_bit(state.starts, i) == (i < region and text[at + i] == '#')
+  }
+
+  bits.are_below(state.used, region)
+  bits.of_subset(state.starts, state.used)
+}
+
+// A picture is of one heap.
+pub proof fn is_drawn_once(state: Heap, other: Heap, text: [u8], at: Int, region: Region) {
+  require state.is_drawn(text, at, region), other.is_drawn(text, at, region)
+  claim state == other
+
+  bits_of_drawn(state, text, at, region)
+  bits_of_drawn(other, text, at, region)
+  bits.are_same(state.used, other.used)
+  bits.are_same(state.starts, other.starts)
 }

@@ -98,9 +98,13 @@ fn Reader.read_states(edit self, problem: Problem, region: Region) -> StateSet {
       }
 
       _ = @input.fill(state_lines.line_room)
-      count = state_lines.scan(@input.buffered(), region, found => {
-        current.receipts.push(u32(current.batch.add(numbering, found)))
-      })
+      count = state_lines.scan(
+        @input.buffered(),
+        region,
+        numbering,
+        edit current.batch,
+        receipt => { current.receipts.push(u32(receipt)) },
+      )
 
       if count == 0 { break }
       @input.skip(count * (region + 1))

@@ -234,8 +234,7 @@ inline fn Batch.add_member(edit self, tail: Heap, number: Int) -> Int {
   }
 
   prove @entries[at].tail == tail and @entries[at].group.index == index
-  proof bits.of_one_more(@entries[at].group.members, number % group_size)
-  @entries[at].group.members |= u64(1) << (number % group_size)
+  @entries[at].group.members = bits.with_bit(@entries[at].group.members, number % group_size)
   prove @entries[at].group.has(number)
   @count += 1
   group_size * at + number % group_size
