@@ -42,3 +42,32 @@ pub proof fn are_below(word: u64, limit: Int) {
   require 0 <= limit < 64
   claim (word >> limit == 0) == every k in 0..64 { k < limit or not has_bit(word, k) } by bits
 }
+
+// How many of the bits below `end` are set.
+pub spec fn ones(word: u64, end: Int) -> Int {
+  claim 0 <= result <= max(end, 0)
+
+  if end <= 0 { 0 } else { ones(word, end - 1) + Int(has_bit(word, end - 1)) }
+}
+
+pub proof fn ones_are_counted(word: u64) {
+  claim ones(word, 64) == word.count_ones()
+  claim every end in 0..64 {
+    ones(word, end) == (word & ((u64(1) <<% end) -% 1)).count_ones()
+  }
+
+  prove every end in 0..64 {
+    ones(word, end) == (word & ((u64(1) <<% end) -% 1)).count_ones()
+  } by {
+    if end > 0 { counts_one_more(word, end) }
+  }
+
+  prove word.count_ones()
+    == (word & ((u64(1) <<% 63) -% 1)).count_ones() + Int(has_bit(word, 63)) by bits
+}
+
+proof fn counts_one_more(word: u64, end: Int) {
+  require 0 < end < 64
+  claim (word & ((u64(1) <<% end) -% 1)).count_ones()
+    == (word & ((u64(1) <<% (end - 1)) -% 1)).count_ones() + Int(has_bit(word, end - 1)) by bits
+}

@@ -267,21 +267,21 @@ pub spec fn rank(policy: Policy, start: Int, end: Int) -> (Int, Int) {
   }
 }
 
-spec fn is_block(heap: Heap, start: Int, end: Int) -> Bool {
+pub spec fn is_block(heap: Heap, start: Int, end: Int) -> Bool {
   start < end
     and heap.is_start(start)
     and every address in start + 1..end { heap.is_used(address) and not heap.is_start(address) }
     and (heap.is_start(end) or not heap.is_used(end))
 }
 
-spec fn adds_block(before: Heap, after: Heap, start: Int, end: Int) -> Bool {
+pub spec fn adds_block(before: Heap, after: Heap, start: Int, end: Int) -> Bool {
   every address in 0..64 {
     after.is_used(address) == (before.is_used(address) or start <= address < end)
       and after.is_start(address) == (before.is_start(address) or address == start)
   }
 }
 
-spec fn removes_block(before: Heap, after: Heap, start: Int, end: Int) -> Bool {
+pub spec fn removes_block(before: Heap, after: Heap, start: Int, end: Int) -> Bool {
   every address in 0..64 {
     after.is_used(address) == (before.is_used(address) and not start <= address < end)
       and after.is_start(address) == (before.is_start(address) and address != start)

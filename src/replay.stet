@@ -1,7 +1,7 @@
 // Checks the evidence that a region is unsafe, which is a sequence of moves that ends in failure.
 import ./closure
 import ./heap { Heap }
-import ./memory { Memory }
+import ./memory { Memory, mirrors_fill, mirrors_release, mirrors_request }
 import ./problem { ByteCount, Move, Problem, Region }
 
 pub data Step { move: Move, after: Heap }
@@ -21,6 +21,7 @@ pub table Reason    | message: Str {
 }
 
 pub fn check(problem: Problem, region: Region, example: Counterexample) {
+  claim succeeds == is_genuine(problem, region, example)
   claim if succeeds { closure.play(problem, region, example.moves()) is :no_room }
   claim if succeeds { not closure.is_safe(problem, region) }
   claim if succeeds {
@@ -31,10 +32,14 @@ pub fn check(problem: Problem, region: Region, example: Counterexample) {
   for index, step in example.steps {
     invariant closure.play(problem, region, example.steps[..index].map(each => each.move))
       == :done(state)
+    invariant state == example.before(index) and memory.mirrors(state, region, problem.ceiling)
+    invariant every done in 0..index { follows(problem, region, example, done) }
     invariant state.live_bytes() <= problem.ceiling
     invariant every done in example.steps[..index] { done.after.live_bytes() <= problem.ceiling }
 
     move_number = index + 1
+    prove follows(problem, region, example, index)
+      == (state.after(step.move, problem, region) == :done(step.after))
     next = match state.after(step.move, problem, region) {
       :illegal => fail Flaw { move_number, reason: :illegal }
       :no_room => fail Flaw { move_number, reason: :fails_early }
@@ -42,13 +47,10 @@ pub fn check(problem: Problem, region: Region, example: Counterexample) {
     }
 
     if next != step.after { fail Flaw { move_number, reason: :wrong_heap } }
-    is_replayed = match step.move {
-      :allocate(size) =>
-        state.place(size, problem.policy, region) is some(start) and memory.fill(start, size)
-      :free(address) => memory.release(address)
+    if not replay_move(edit memory, state, step.move, problem, region) {
+      fail Flaw { move_number, reason: :differs_in_memory }
     }
 
-    if not is_replayed { fail Flaw { move_number, reason: :differs_in_memory } }
     state = next
   }
 
@@ -60,6 +62,7 @@ pub fn check(problem: Problem, region: Region, example: Counterexample) {
     :no_room => {}
   }
 
+  proof mirrors_request(memory, state, example.request, region, problem.ceiling)
   if not memory.is_stuck_on(example.request) {
     fail Flaw { move_number, reason: :differs_in_memory }
   }
@@ -67,6 +70,54 @@ pub fn check(problem: Problem, region: Region, example: Counterexample) {
   prove closure.play(problem, region, moves) is :no_room
 }
 
+fn replay_move(
+  edit memory: Memory,
+  state: Heap,
+  move: Move,
+  problem: Problem,
+  region: Region,
+) -> Bool {
+  proved require memory.mirrors(state, region, problem.ceiling)
+  proved require state.after(move, problem, region) is :done(_)
+  claim result
+  claim if state.after(move, problem, region) is :done(next) {
+    memory.mirrors(next, region, problem.ceiling)
+  }
+
+  spec before = memory
+  spec next = if state.after(move, problem, region) is :done(after) { after } else { state }
+  match move {
+    :allocate(size) => {
+      start = state.place(size, problem.policy, region) else return false
+      proof mirrors_request(memory, state, size, region, problem.ceiling)
+      if not memory.fill(start, size) { return false }
+      proof mirrors_fill(before, memory, state, next, start, size, region, problem.ceiling)
+    }
+    :free(address) => {
+      if not memory.release(address) { return false }
+      proof mirrors_release(before, memory, state, next, address, region, problem.ceiling)
+    }
+  }
+
+  true
+}
+
 pub fn Counterexample.moves(self) -> List<Move> {
   @steps.map(step => step.move) + [Move.allocate(@request)]
+}
+
+// Each move is legal and gives the heap that's shown, and then a legal request finds no room.
+pub spec fn is_genuine(problem: Problem, region: Region, example: Counterexample) -> Bool {
+  (every index in 0..example.steps.size { follows(problem, region, example, index) })
+    and example.before(example.steps.size).after(:allocate(example.request), problem, region)
+      is :no_room
+}
+
+spec fn follows(problem: Problem, region: Region, example: Counterexample, index: Int) -> Bool {
+  example.steps.get(index) is some(step)
+    and example.before(index).after(step.move, problem, region) == :done(step.after)
+}
+
+spec fn Counterexample.before(self, index: Int) -> Heap {
+  if @steps.get(index - 1) is some(step) { step.after } else { heap.empty }
 }
