@@ -71,3 +71,35 @@ proof fn counts_one_more(word: u64, end: Int) {
   claim (word & ((u64(1) <<% end) -% 1)).count_ones()
     == (word & ((u64(1) <<% (end - 1)) -% 1)).count_ones() + Int(has_bit(word, end - 1)) by bits
 }
+
+pub proof fn ones_grow(word: u64, from: Int, to: Int) {
+  require 0 <= from <= to
+  claim 0 <= ones(word, to) - ones(word, from) <= to - from
+  claim (ones(word, to) == ones(word, from)) == every k in from..to { not has_bit(word, k) }
+  decreases to - from
+
+  if from < to { ones_grow(word, from, to - 1) }
+}
+
+// Two words have the same bits, from a place in each.
+pub spec fn match_from(a: u64, a_from: Int, b: u64, b_from: Int, size: Int) -> Bool {
+  every k in a_from..a_from + size { has_bit(a, k) == has_bit(b, k - a_from + b_from) }
+}
+
+pub proof fn ones_match(a: u64, a_from: Int, b: u64, b_from: Int, size: Int) {
+  require 0 <= a_from, 0 <= b_from, 0 <= size, match_from(a, a_from, b, b_from, size)
+  claim ones(a, a_from + size) - ones(a, a_from) == ones(b, b_from + size) - ones(b, b_from)
+  decreases size
+
+  if size > 0 {
+    ones_match(a, a_from, b, b_from, size - 1)
+    prove has_bit(a, a_from + size - 1) == has_bit(b, b_from + size - 1)
+  }
+}
+
+pub proof fn of_shifted_up(word: u64, by_bits: Int) {
+  require 0 <= by_bits < 64, (word << by_bits) <= u64.max_value()
+  claim every k: Int { has_bit(word <<% by_bits, k) == has_bit(word, k - by_bits) }
+
+  prove every k in 0..128 { has_bit(word <<% by_bits, k) == has_bit(word, k - by_bits) } by bits
+}

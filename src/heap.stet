@@ -334,7 +334,7 @@ proof fn clears_bits(bits: u64, mask: u64) {
   claim (bits & ~mask).count_ones() <= bits.count_ones() by bits
 }
 
-proof fn spans_block(heap: Heap, start: Int, end: Int) {
+pub proof fn spans_block(heap: Heap, start: Int, end: Int) {
   require 0 <= start < end <= 64
   require every i in 0..64 {
     if start < i < end { heap.is_used(i) and not heap.is_start(i) }
