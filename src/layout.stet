@@ -3,8 +3,13 @@
 // From the lowest bit up, a free byte is a 0, and a block of n bytes is a 1, then n - 1 zeros, and
 // then another 1. So a block takes one bit more than its size, and each heap has exactly one word.
 // The heap `#.#==.` is 11 0 1001 0.
+import ./bits { ones }
+import ./halves { is_below }
 import ./heap { Heap }
+import ./packing { address_of, has_one_more, is_inside, is_opening, stands_for }
 import ./problem { ByteCount, Move, Policy, Problem, Region, max_region }
+
+part proofs/layout
 
 pub type Layout = u64
 
@@ -62,19 +67,84 @@ pub inline fn Rules.each_successor(self, layout: Layout, visit: fn(Layout)) {
 
 // Calls `visit` with the layout that's left when each block is freed.
 pub inline fn each_free(layout: Layout, visit: fn(Layout)) {
+  claim every offer(freed, _) returned _ {
+    every state: Heap {
+      if stands_for(layout, state) {
+        any address in 0..64 {
+          state.is_start(address) and stands_for(freed, state.without_block(address))
+        }
+      }
+    }
+  }
+
+  claim every state: Heap {
+    every address in 0..64 {
+      if stands_for(layout, state) and state.is_start(address) {
+        any offer(freed, _) returned _ { stands_for(freed, state.without_block(address)) }
+      }
+    }
+  }
+
   var above = layout
+  spec var done = 0
   while above != 0 {
+    invariant layout.count_ones() % 2 == 1 or is_rest(layout, above, done)
+    invariant every offer(freed, _) returned _ {
+      every state: Heap {
+        if stands_for(layout, state) {
+          any address in 0..64 {
+            state.is_start(address) and stands_for(freed, state.without_block(address))
+          }
+        }
+      }
+    }
+
+    invariant every state: Heap {
+      every address in 0..64 {
+        if stands_for(layout, state)
+            and state.is_start(address)
+            and address < address_of(layout, done) {
+          any offer(freed, _) returned _ { stands_for(freed, state.without_block(address)) }
+        }
+      }
+    }
+
+    spec rest = above
     below = layout & (lowest_bit(above) - 1)
     above ^= lowest_bit(above)
+    spec next = above.trailing_zeros() + 1
     above ^= lowest_bit(above)
-    visit(below | (above >> 1))
+    freed = below | (above >> 1)
+    proof frees_next_block(layout, rest, done, above, next, freed)
+    offer(freed, visit)
+    spec done = next
   }
+
+  proof frees_no_more(layout, done)
 }
+
+// It lets a claim say which layouts are visited.
+inline fn offer(layout: Layout, visit: fn(Layout)) { visit(layout) }
 
 // Puts a block in the free bytes that begin at the bit `opening`.
 pub inline fn with_block(layout: Layout, opening: u64, size: ByteCount) -> Layout {
+  claim every bit in 0..64 {
+    if opening == u64(1) <<% bit and has_space(layout, bit, size) {
+      has_one_more(result, layout, bit, size)
+    }
+  }
+
   below = layout & (opening - 1)
-  below | opening | (opening << size) | ((layout ^ below) << 1)
+  longer = below | opening | (opening << size) | ((layout ^ below) << 1)
+  prove every bit in 0..64 {
+    if opening == u64(1) <<% bit and has_space(layout, bit, size) {
+      has_one_more(longer, layout, bit, size)
+    }
+  } by {
+    splices_in(layout, bit, size)
+  }
+
+  longer
 }
 
 pub inline fn block_count(layout: Layout) -> Int { layout.count_ones() / 2 }
@@ -110,9 +180,11 @@ pub fn Rules.upper_gap(self, layout: Layout, size: ByteCount) -> Gap? {
 // Calls `visit` with each layout from which a legal move leads to this one, unless a request fails
 // there.
 pub fn Rules.each_predecessor(self, layout: Layout, visit: fn(Layout)) {
-  each_free(layout, before => {
+  var smaller = List<Layout>()
+  each_free(layout, before => smaller.push(before))
+  for before in smaller {
     if @leads_to(before, layout) { visit(before) }
-  })
+  }
 
   gaps = @gaps(layout)
   for size in @sizes {
@@ -151,6 +223,18 @@ pub fn cut_at(layout: Layout, address: Int) -> (Layout, Layout) {
 
 // Undoes `cut_at`.
 pub inline fn joined(lower: Layout, upper: Layout) -> Layout {
+  claim every head: Heap {
+    every tail: Heap {
+      if stands_for(lower, head) and stands_for(upper, tail) and is_below(head, tail) {
+        stands_for(result, tail.with_blocks_of(head))
+      }
+    }
+  } by {
+    if stands_for(lower, head) and stands_for(upper, tail) and is_below(head, tail) {
+      joins(lower, upper, head, tail)
+    }
+  }
+
   lower | (upper << block_count(lower))
 }
 
@@ -225,29 +309,58 @@ pub fn move_between(before: Layout, after: Layout) -> Move {
 
 // Converts a layout to the checker's form.
 pub fn unpack(layout: Layout) -> Heap {
+  claim stands_for(layout, result)
+
   var unpacked = heap.empty, above = layout
   while above != 0 {
+    invariant every rest: Heap {
+      if stands_for(above, rest) { stands_for(layout, rest.with_blocks_of(unpacked)) }
+    }
+
+    spec (longer, before) = (above, unpacked)
     opening = lowest_bit(above)
     closing = lowest_bit(above ^ opening)
     unpacked.used |= closing - opening
     unpacked.starts |= opening
     above = (above ^ opening ^ closing) >> 1
+    prove every rest: Heap {
+      if stands_for(above, rest) { stands_for(layout, rest.with_blocks_of(unpacked)) }
+    } by {
+      peels_block(longer, rest)
+      block = Heap { used: closing - opening, starts: opening }
+      prove stands_for(longer, rest.with_blocks_of(block))
+      prove rest.with_blocks_of(block).with_blocks_of(before)
+        == rest.with_blocks_of(unpacked) by bits
+    }
   }
 
+  proof packing.empty_stands_for_empty()
+  prove heap.empty.with_blocks_of(unpacked) == unpacked
   unpacked
 }
 
 // Undoes `unpack`.
 pub fn pack(unpacked: Heap) -> Layout {
-  var packed = empty, starts = unpacked.starts
-  var lasts = unpacked.used & ~((unpacked.used & ~unpacked.starts) >> 1)
-  for below in 0..starts.count_ones() {
-    packed |= (lowest_bit(starts) | (lowest_bit(lasts) << 1)) << below
-    starts &= starts - 1
-    lasts &= lasts - 1
+  claim if unpacked.is_drawable() {
+    stands_for(result, unpacked) and block_count(result) == unpacked.block_count()
   }
 
-  packed
+  proof packing.empty_stands_for_empty()
+  if unpacked.starts == 0 {
+    prove if unpacked.is_drawable() { unpacked == heap.empty } by bits
+    return empty
+  }
+
+  opening = lowest_bit(unpacked.starts)
+  rest = unpacked.without_block_from(opening)
+  closing = (unpacked.used ^ rest.used) + opening
+  above = pack(rest)
+  proof if unpacked.is_drawable() {
+    takes_lowest_block(unpacked)
+    if above < 1 << 63 { packs_block(unpacked, above) }
+  }
+
+  opening | closing | (above << 1)
 }
 
 inline fn lowest_bit(bits: u64) -> u64 { bits & (0 -% bits) }
