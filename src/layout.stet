@@ -5,23 +5,26 @@
 // The heap `#.#==.` is 11 0 1001 0.
 import ./bits { ones }
 import ./halves { is_below }
-import ./heap { Heap }
+import ./heap { Heap, has_room, is_choice, is_gap, is_vacant, rank }
 import ./packing { address_of, has_one_more, is_inside, is_opening, stands_for }
 import ./problem { ByteCount, Move, Policy, Problem, Region, max_region }
 
-part proofs/layout
+part proofs/layout, proofs/requests
 
 pub type Layout = u64
 
 pub const empty: Layout = 0
 
-// A problem in a region whose layouts all fit in a word. The sizes are distinct and ascending.
+// A problem in a region whose layouts all fit in a word.
 pub type Rules {
   pub readonly sizes: List<ByteCount>,
   pub readonly ceiling: ByteCount,
   pub readonly policy: Policy,
   pub readonly region: Region,
 }
+  claim every later in 0..@sizes.size {
+    every earlier in 0..later { @sizes[earlier] < @sizes[later] }
+  }
 
 // A run of free bytes. `opening` is the bit that stands for the first of them.
 pub data Gap { opening: u64, size: Int }
@@ -40,6 +43,7 @@ pub fn largest_region(problem: Problem) -> Region {
 
 pub fn Rules.new(problem: Problem, region: Region) -> Rules {
   require fits_in_word(problem, region)
+  claim result.are_for(problem) and result.region == region
 
   var sizes = problem.sizes.sorted()
   sizes.dedup()
@@ -48,10 +52,43 @@ pub fn Rules.new(problem: Problem, region: Region) -> Rules {
 
 // Returns the largest legal request, if it finds no room. If it fits, so does every smaller one.
 pub fn Rules.failing_request(self, layout: Layout) -> ByteCount? {
+  claim every problem: Problem {
+    every state: Heap {
+      if @are_for(problem) and @is_layout_of(layout, state) {
+        match result {
+          some(size) => state.after(:allocate(size), problem, @region) is :no_room
+          none => every size: ByteCount {
+            state.after(:allocate(size), problem, @region) is not :no_room
+          }
+        }
+      }
+    }
+  }
+
   gaps = @gaps(layout)
   allowance = @allowance(gaps)
+  prove every state: Heap {
+    if @is_layout_of(layout, state) { allowance == @ceiling - state.live_bytes() }
+  } by {
+    counts_gaps(layout, state, @region, gaps)
+  }
+
   largest = try @sizes.last_where(size => size <= allowance)
-  if places_for(largest, gaps) == 0 { largest } else { none }
+  prove every size in @sizes { size > allowance or size <= largest }
+  places = places_for(largest, gaps)
+  prove every state: Heap {
+    if @is_layout_of(layout, state) { has_room(state, largest, @region) == (places != 0) }
+  } by {
+    finds_room(layout, state, @region, gaps, largest, places)
+  }
+
+  prove every state: Heap {
+    every size in 1..largest {
+      if has_room(state, largest, @region) { has_room(state, size, @region) }
+    }
+  }
+
+  if places == 0 { largest } else { none }
 }
 
 // Calls `visit` with the layout after each legal move. No request may be failing in this one.
@@ -61,8 +98,36 @@ pub inline fn Rules.each_successor(self, layout: Layout, visit: fn(Layout)) {
   allowance = @allowance(gaps)
   for size in @sizes {
     if size > allowance { break }
-    visit(with_block(layout, choose(@policy, places_for(size, gaps)), size))
+    visit(@after_request(layout, size))
   }
+}
+
+// The request has to find room.
+inline fn Rules.after_request(self, layout: Layout, size: ByteCount) -> Layout {
+  claim every state: Heap {
+    if @is_layout_of(layout, state) {
+      state.place(size, @policy, @region) is some(start)
+        and stands_for(result, state.with_block(start, size))
+    }
+  }
+
+  gaps = @gaps(layout)
+  places = places_for(size, gaps)
+  opening = choose(@policy, places)
+  longer = with_block(layout, opening, size)
+  prove every state: Heap {
+    if @is_layout_of(layout, state) {
+      state.place(size, @policy, @region) is some(start)
+        and stands_for(longer, state.with_block(start, size))
+    }
+  } by {
+    bit = opening.trailing_zeros()
+    chooses_alike(layout, state, @region, gaps, size, places, @policy, bit)
+    prove has_one_more(longer, layout, bit, size)
+    packing.gains_block(longer, layout, bit, size, state)
+  }
+
+  longer
 }
 
 // Calls `visit` with the layout that's left when each block is freed.
@@ -247,17 +312,38 @@ inline fn chosen_gap(gaps: u64, size: ByteCount, policy: Policy) -> Gap? {
 
 // Returns a mask of the bits that stand for free bytes.
 inline fn Rules.gaps(self, layout: Layout) -> u64 {
+  claim every state: Heap {
+    if @is_layout_of(layout, state) { are_gaps(result, layout, state, @region) }
+  } by {
+    marks_gaps(layout, state, @region, result)
+  }
+
   free_bits(layout, @region + block_count(layout))
 }
 
 inline fn free_bits(layout: Layout, width: Int) -> u64 {
-  ~(inside_blocks(layout) | layout) & (u64.max_value() >> (64 - width))
+  claim 1 <= width <= 64
+  claim every bit in 0..64 {
+    has_bit(result, bit) == (bit < width and has_space(layout, bit, 1))
+  }
+
+  inside = inside_blocks(layout)
+  free = ~(inside | layout) & (u64.max_value() >> (64 - width))
+  prove every bit in 0..64 {
+    has_bit(free, bit) == (bit < width and not has_bit(inside, bit) and not has_bit(layout, bit))
+  } by bits
+
+  free
 }
 
 // Returns the bits that stand for live bytes. Each has an odd number of ones up to it.
 inline fn inside_blocks(layout: Layout) -> u64 {
+  claim every bit in 0..64 { has_bit(result, bit) == is_inside(layout, bit + 1) }
+
   var inside = layout
   for step in 0..6 { inside ^= inside <<% (1 << step) }
+  prove inside == layout ^ (inside <<% 1) by bits
+  proof adds_up_ones(layout, inside)
   inside
 }
 
@@ -266,13 +352,19 @@ inline fn Rules.allowance(self, gaps: u64) -> Int { @ceiling - (@region - gaps.c
 
 // Returns a mask of the bits at which `size` free bytes begin.
 inline fn places_for(size: ByteCount, gaps: u64) -> u64 {
+  claim has_runs(result, gaps, size)
+
   var places = gaps, covered = 1
   while covered < size and places != 0 {
+    invariant 1 <= covered <= size and has_runs(places, gaps, covered)
+
     step = min(covered, size - covered)
+    proof if step < 64 { lengthens_runs(places, gaps, covered, step) }
     places &= places >> step
     covered += step
   }
 
+  proof zero_has_no_bits()
   places
 }
 
@@ -280,17 +372,44 @@ inline fn places_for(size: ByteCount, gaps: u64) -> u64 {
 // places, and a larger gap is a longer run, so this shortens all the runs together to compare them.
 inline fn choose(policy: Policy, places: u64) -> u64 {
   require places != 0
+  claim result != 0 and result == u64(1) <<% result.trailing_zeros()
+  claim is_best_run(places, policy, result.trailing_zeros())
 
   var runs = places
+  spec var length = 1
   match policy {
-    :first_fit => lowest_bit(runs)
+    :first_fit => {
+      proof takes_first_run(places)
+      lowest_bit(runs)
+    }
     :best_fit => {
       starts = places & ~(places <<% 1)
-      while starts & ~runs == 0 { runs &= runs >> 1 }
+      proof marks_starts(places)
+      while starts & ~runs == 0 {
+        invariant length >= 1 and has_runs(runs, places, length)
+        invariant every bit in 0..64 {
+          if starts_run(places, bit) { run_at(places, bit) >= length - 1 }
+        }
+
+        proof bits.of_subset(starts, runs)
+        proof lengthens_runs(runs, places, length, 1)
+        runs &= runs >> 1
+        spec length += 1
+      }
+
+      proof takes_shortest_run(places, starts, runs, length)
       lowest_bit(starts & ~runs)
     }
     :worst_fit => {
-      while runs & (runs >> 1) != 0 { runs &= runs >> 1 }
+      while runs & (runs >> 1) != 0 {
+        invariant length >= 1 and runs != 0 and has_runs(runs, places, length)
+
+        proof lengthens_runs(runs, places, length, 1)
+        runs &= runs >> 1
+        spec length += 1
+      }
+
+      proof takes_longest_run(places, runs, length)
       lowest_bit(runs)
     }
   }
@@ -368,4 +487,16 @@ inline fn lowest_bit(bits: u64) -> u64 { bits & (0 -% bits) }
 // Spreads layouts evenly over the numbers below `count`.
 pub inline fn hash_below(layout: Layout, count: Int) -> Int {
   Int(((layout ^ (layout >> 29)) *% 0xbf58_476d_1ce4_e5b9).mul_high(u64(count)))
+}
+
+// The rest of this file has the words that its public claims use.
+
+pub spec fn Rules.are_for(self, problem: Problem) -> Bool {
+  @ceiling == problem.ceiling
+    and @policy == problem.policy
+    and every size: ByteCount { @sizes.has(size) == problem.sizes.has(size) }
+}
+
+pub spec fn Rules.is_layout_of(self, layout: Layout, state: Heap) -> Bool {
+  stands_for(layout, state) and state.used >> @region == 0
 }

@@ -1,4 +1,4 @@
-// Why the bit operations in layout.stet make the moves that heap.stet does.
+// Why the bit operations in layout.stet pack, unpack and free as heap.stet would.
 part of layout
 
 // The bits from `bit` on stand for `size` free bytes.
