@@ -151,14 +151,6 @@ pub spec fn StateSet.holds_all(self, tail: Heap, index: Int, members: u64) -> Bo
   }
 }
 
-pub inline fn each_member(group: Group, visit: fn(Int)) {
-  var members = group.members
-  while members != 0 {
-    visit(group_size * Int(group.index) + members.trailing_zeros())
-    members &= members - 1
-  }
-}
-
 data Entry { tail: Heap, group: Group }
 
 const recent_bits = 13
