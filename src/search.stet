@@ -102,14 +102,26 @@ fn Search.enlarged(take self, grid: Grid) -> Search {
 // Returns none if there are too many rows. A level is looked at for failures only if it's within
 // the budget, with all the levels before it.
 fn Search.run(edit self, grid: Grid, budget: Budget, tuning: Tuning) -> Result? {
+  require @state_count() <= budget
+  claim (result is some(:over_budget)) == (@state_count() > budget)
+  claim if result is some(:closed(states)) { states.listed_count <= budget }
+
+  // A failure is reported from the first level that has one, with a move for each level before it.
+  claim if result is some(:failing(path, _)) { path.size == @levels.size }
+  claim before Shard.finish_level(finished, _) { finished.least_stuck is none }
+
   count = @shards.size
   var last = List.filled(count, Level {})
   loop {
+    invariant @state_count() <= budget
+
     depth = @levels.size
     bundle_count = @shards.sum(shard => shard.level_size())
     if bundle_count == 0 {
       @levels.clear()
-      return :closed(handover.states_of(@shards, grid, @state_count()))
+      states = handover.states_of(@shards, grid, @state_count())
+      if states.listed_count != @state_count() { panic("the search miscounted its states") }
+      return :closed(states)
     }
 
     if @shards.filter_map(shard => shard.least_stuck).min() is some(stuck) {
@@ -127,6 +139,8 @@ fn Search.run(edit self, grid: Grid, budget: Budget, tuning: Tuning) -> Result? 
 
     var is_first_round = true
     while is_first_round or not @shards.all(shard => shard.is_level_done()) {
+      invariant is_first_round or @state_count() <= budget
+
       // The quotas limit how far a search can run past its budget before it notices.
       quota = max((budget - @state_count()) / count, tuning.least_quota)
       @shards.parallel_each((_, edit shard) => {
@@ -151,6 +165,8 @@ fn Search.state_count(self) -> Int { @shards.sum(shard => shard.state_count) }
 // Works back a level at a time, which saves keeping a parent for every layout. Taking the least
 // parent makes the result independent of the order in which they were found.
 fn Search.path_to(self, last: Layout, grid: Grid) -> List<Layout> {
+  claim result.size == @levels.size
+
   var path = List<Layout>(), current = last, dead_ends = Set<(Layout, Int)>()
   for depth in reverse 0..@levels.size {
     path.push(current)

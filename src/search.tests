@@ -1,7 +1,7 @@
 import ./model { SmallCase }
 import ./pictures { heap_of }
 import ./plain
-import ./problem { Policy }
+import ./problem { ByteCount, Policy }
 
 fn explore(problem: Problem, region: Region, budget: Budget) -> plain.Answer {
   var searcher = Searcher.new(problem, budget)
@@ -136,4 +136,22 @@ test "the budget and the ceiling can be as large as an Int" {
   problem = Problem { sizes: [1, 2], ceiling: each(3, Int.max_value()), policy: each(Policy.all) }
   expect explore(problem, 5, Int.max_value())
     == plain.explore(Rules.new(problem, 5), Int.max_value())
+}
+
+test "every tiny problem has the model's verdict, at exactly the model's budget" {
+  set_time_limit(120s)
+  chosen = each(1..16)
+  sizes = List.filled_by(4, n => ByteCount(n + 1)).filter(size => (chosen >> (size - 1)) & 1 == 1)
+  problem = Problem { sizes, ceiling: each(1..=6), policy: each(Policy.all) }
+  for region in 1..=10 { compare_with_model(problem, region) }
+}
+
+test "the budget's edge is exact when many shards share it, whether or not the region is safe" {
+  set_time_limit(120s)
+  problem = Problem { sizes: [1, 2, 3], ceiling: 6, policy: each(Policy.all) }
+  region = each(9, 10, 13)
+  needed = model.solve(problem, region).pictures.size
+  expect plain.explore(Rules.new(problem, region), needed) is not :over_budget
+  expect plain.explore(Rules.new(problem, region), needed - 1) is :over_budget
+  compare_with_plain(problem, region, each(3, 6), each(3, 32), each(needed - 1, needed))
 }
