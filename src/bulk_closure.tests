@@ -2,7 +2,7 @@ import random
 import ./closure
 import ./heads { Heads }
 import ./model { SmallCase }
-import ./pictures { heap_of, random_heap }
+import ./pictures { heaps_of, random_heap }
 import ./problem { Move, Policy }
 import ./state_set { Batch, Pile }
 
@@ -88,4 +88,11 @@ test "a size that's above the region fails at once, unless it's above the ceilin
   states = [heap.empty]
   expect not compare(Problem { sizes: [huge], ceiling: huge, policy: :first_fit }, 63, 3, states)
   expect compare(Problem { sizes: [huge], ceiling: huge - 1, policy: :first_fit }, 63, 3, states)
+}
+
+// Only a faulty search could make such a set, and a certificate couldn't show it.
+test "a set with a block beyond the region is rejected" {
+  problem = Problem { sizes: [1], ceiling: 1, policy: :first_fit }
+  expect is_closed(problem, 2, StateSet.of(problem, 2, heaps_of(".. #. .#")))
+  expect not is_closed(problem, 2, StateSet.of(problem, 2, heaps_of("... #.. ..#")))
 }
