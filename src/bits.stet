@@ -91,10 +91,7 @@ pub proof fn ones_match(a: u64, a_from: Int, b: u64, b_from: Int, size: Int) {
   claim ones(a, a_from + size) - ones(a, a_from) == ones(b, b_from + size) - ones(b, b_from)
   decreases size
 
-  if size > 0 {
-    ones_match(a, a_from, b, b_from, size - 1)
-    prove has_bit(a, a_from + size - 1) == has_bit(b, b_from + size - 1)
-  }
+  if size > 0 { ones_match(a, a_from, b, b_from, size - 1) }
 }
 
 pub proof fn of_shifted_up(word: u64, by_bits: Int) {

@@ -39,12 +39,10 @@ pub fn is_closed(problem: Problem, region: Region, set: StateSet) -> Bool {
   var sizes = problem.sizes.filter(size => size <= problem.ceiling).sorted()
   sizes.dedup()
   if sizes.any(size => size > region) { return false }
-  prove every size in problem.sizes { size > problem.ceiling or sizes.has(size) }
 
   checker = Checker { problem, region, set, sizes, moves: moves_in(set, problem, sizes) }
   tails = tails_of(set)
   if tails.any(tail => tail.blocks.used >> region != 0) { return false }
-  prove every tail in tails { checker.knows(tail) }
   if not checker.all_stay_inside(tails) { return false }
 
   proof checker_is_right(checker, tails)
@@ -70,8 +68,6 @@ fn has_empty_heap(set: StateSet) -> Bool {
 
   first = Group { index: 0, members: 1 }
   if not set.covers(heap.empty, [first], group => group.members) { return false }
-  prove has_bit(first.members, 0) and set.holds(heap.empty, 0)
-  proof is_member(set, heap.empty, 0)
   set.heads.heaps[0] == heap.empty
 }
 
@@ -136,10 +132,7 @@ fn Checker.all_stay_inside(self, tails: [Tail]) -> Bool {
     k => @stays_inside(tails[64 * k..min(64 * k + 64, tails.size)]),
   )
   if verdicts.has(false) { return false }
-  prove every n, tail in tails { @keeps_inside(tail) } by {
-    prove verdicts[n / 64]
-    prove tails[64 * (n / 64)..min(64 * (n / 64) + 64, tails.size)][n % 64] == tail
-  }
+  prove every n, tail in tails { @keeps_inside(tail) } by { prove verdicts[n / 64] }
 
   true
 }
@@ -200,13 +193,7 @@ inline fn heads_stay(holders: Holders, index: Int, next: [u32; group_size]) -> B
 
   holding = holders.masks.chunk(index, group_size)
   var leaks: Mask = 0
-  for lane in 0..group_size {
-    invariant leaks != 0 or every done in 0..lane {
-      holders.of_head(group_size * index + done) & ~holders.of_head(next[done]) == 0
-    }
-
-    leaks |= holding[lane] & ~holders.of_head(next[lane])
-  }
+  for lane in 0..group_size { leaks |= holding[lane] & ~holders.of_head(next[lane]) }
 
   leaks == 0
 }
@@ -222,8 +209,6 @@ inline fn Checker.requests_stay(self, tails: [Tail], nth: Int, holders: Holders)
   offers = Offers.of(tails.map(tail => tail.blocks), size, @problem, @region, @set.heads.cut)
   exits = Exits.of(@moves, nth, offers, holders) else return false
   for n, tail in tails {
-    invariant every done in 0..n { @keeps_requests(tails[done], size) }
-
     if not @exits_stay(tail, n, size, offers, exits) { return false }
     prove every number in 0..max_heads {
       if have(tail.groups, number) { @keeps_move(tail, number, :allocate(size)) }
@@ -252,9 +237,6 @@ inline fn Checker.exits_stay(
 
   squares = exits.squares[..]
   groups = tail.groups[..tail.groups.partition_point(group => group.index < squares.size)]
-  prove every group in tail.groups {
-    if group.index < squares.size { groups.has(group) }
-  }
 
   if (exits.takers.upper >> n) & 1 == 1 {
     (start, _) = offers.uppers[n] else return false  // The request finds no room.
@@ -262,10 +244,7 @@ inline fn Checker.exits_stay(
     if not @set.covers(next, groups, group => squares[group.index].upper[n]) { return false }
   }
 
-  prove @keeps_upper(tail, n, size, offers, exits)
   for end, takers in exits.takers.crossing {
-    invariant every done in 0..end { @keeps_crossing(tail, n, size, done, exits) }
-
     if (takers >> n) & 1 == 0 { continue }
     is_covered = @set.covers(tail.blocks.with_block(end, size), groups, group => {
       squares[group.index].crossing[n] & @moves[group.index].ending_at[end]

@@ -25,9 +25,7 @@ pub inline fn draw_lines(layouts: [Layout], region: Region) -> List<u8> {
     invariant at == n * (region + 1) and room.size == layouts.size * (region + 1) + line_room
     invariant high_bits == u64.max_value()
       or draws(high_picture, high_bits, high_bits.count_ones() % 2, reach, 64)
-    invariant has_lines(room, at, layouts[..n], region)
 
-    prove layout >> 16 != u64.max_value() by bits
     if layout >> 16 != high_bits {
       high_bits = layout >> 16
       high_picture = picture_of_end(high_bits)
@@ -36,7 +34,6 @@ pub inline fn draw_lines(layouts: [Layout], region: Region) -> List<u8> {
     spec before = room
     draw_line(edit room[at..at + line_room], layout, high_picture, region)
     proof has_one_more_line(before, room, at, layouts[..n], layout, region)
-    prove layouts[..n] + [layout] == layouts[..n + 1]
     at += region + 1
   }
 
@@ -62,13 +59,10 @@ inline fn draw_line(edit line: [u8], layout: Layout, high_picture: [u8; 64], reg
   prove carry == ones(layout, 8) % 2 and (layout >> 16).count_ones() % 2 == ones(layout, 16) % 2
   line.store_le64(0, first.symbols)
   spec one = line
-  proof draws_more(one, one, layout, 0, 0, first.symbols.le_bytes(), layout, 8, 8, 64)
   line.store_le64(first.size, second.symbols)
   spec two = line
   proof draws_more(one, two, layout, 0, 8, second.symbols.le_bytes(), layout >> 8, 8, 8, 64)
-  proof bits.ones_match(layout, 8, layout >> 8, 0, 8)
   prove first.size + second.size == place_of(layout, 0, 16)
-  prove draws(two, layout, 0, 16, region)
   edit rest = line[first.size + second.size..]
   rest[..32].copy_from(high_picture[..32])
   if region > 32 { rest[32..64].copy_from(high_picture[32..]) }
@@ -109,7 +103,6 @@ fn picture_of_end(word: u64) -> [u8; 64] {
     spec done += 8
   }
 
-  proof zero_has_no_bits()
   prove every bit in 0..reach { draws_bit(picture, word, carry, bit, 64) } by {
     if bit >= done { bits.ones_grow(word, done, bit) }
   }
@@ -126,10 +119,7 @@ inline fn piece_of(word: u64, carry: Int) -> Piece {
   index = 256 * carry + Int(word & 0xff)
   piece = Piece { symbols: piece_symbols[index], size: piece_sizes[index] }
   proof bits.ones_are_counted(word)
-  prove piece.size == 8 - ((word & ((u64(1) <<% 8) -% 1)).count_ones() + carry) / 2 by bits
-  prove every bit in 0..8 { draws_bit(piece.symbols.le_bytes(), word, carry, bit, 8) } by {
-    piece_is_right(word, carry, bit)
-  }
+  prove every bit in 0..8 { draws_bit(piece.symbols.le_bytes(), word, carry, bit, 8) }
 
   piece
 }
@@ -196,17 +186,6 @@ spec fn symbol(is_one: Bool, is_inside: Bool) -> u8 {
   if is_one { '#' } else if is_inside { '=' } else { '.' }
 }
 
-proof fn piece_is_right(word: u64, carry: Int, bit: Int) {
-  require 0 <= carry <= 1, 0 <= bit < 8
-
-  spec count = (word & ((u64(1) <<% bit) -% 1)).count_ones() + carry
-  spec symbols = piece_symbols[256 * carry + Int(word & 0xff)]
-  spec place = bit - count / 2
-  claim 0 <= place < 8 by bits
-  claim (has_bit(word, bit) and count % 2 == 1)
-    or symbols.le_bytes()[place] == symbol(has_bit(word, bit), count % 2 == 1) by bits
-}
-
 proof fn skips_bytes(word: u64) {
   claim match_from(word, 8, word >> 8, 0, 2 * reach)
     and match_from(word, 16, word >> 16, 0, 2 * reach)
@@ -214,17 +193,12 @@ proof fn skips_bytes(word: u64) {
   claim (word >> 8).count_ones() == word.count_ones() - ones(word, 8)
   claim (word >> 16).count_ones() == word.count_ones() - ones(word, 16)
 
-  bits.ones_are_counted(word)
   prove every k in 0..64 {
     has_bit(word >> 8, k) == has_bit(word, k + 8)
       and has_bit(word >> 16, k) == has_bit(word, k + 16)
   } by bits
 
   prove u8.wrap(word).count_ones() == (word & ((u64(1) <<% 8) -% 1)).count_ones() by bits
-  prove (word >> 8).count_ones()
-    == word.count_ones() - (word & ((u64(1) <<% 8) -% 1)).count_ones() by bits
-  prove (word >> 16).count_ones()
-    == word.count_ones() - (word & ((u64(1) <<% 16) -% 1)).count_ones() by bits
 }
 
 proof fn places_rise(word: u64, carry: Int, lower: Int, higher: Int) {
@@ -268,18 +242,12 @@ proof fn draws_more(
   claim draws(after, word, carry, done + more, limit)
 
   prove every bit in 0..done + more { draws_bit(after, word, carry, bit, limit) } by {
-    unfold draws_bit(after, word, carry, bit, limit)
     if bit < done {
       places_rise(word, carry, bit, done)
-      prove draws_bit(before, word, carry, bit, limit)
-      unfold draws_bit(before, word, carry, bit, limit)
     } else {
       bits.ones_match(word, done, rest, 0, bit - done)
       places_rise(rest, next_carry, bit - done, more)
       prove place_of(word, carry, bit) == at + place_of(rest, next_carry, bit - done)
-      prove has_bit(word, bit) == has_bit(rest, bit - done)
-      prove draws_bit(part, rest, next_carry, bit - done, part_limit)
-      unfold draws_bit(part, rest, next_carry, bit - done, part_limit)
     }
   }
 }
@@ -288,7 +256,6 @@ proof fn draws_heap(line: [u8], layout: Layout, state: Heap, region: Region) {
   require draws(line, layout, 0, reach, region), stands_for(layout, state), line.size >= region
   claim every address in 0..region { line[address] == state.symbol_at(address) } by {
     bit = packing.bit_of(layout, address)
-    packing.ones_in_word(layout, bit)
     prove draws_bit(line, layout, 0, bit, region) and packing.shows(layout, bit, state)
   }
 }
@@ -313,7 +280,6 @@ proof fn has_one_more_line(
     }
   } by {
     draws_heap(after[at..at + line_room], layout, found, region)
-    prove found.is_drawn(after, at, region)
     state_lines.lists_one_more(after, 0, at, region, found)
     prove every state: Heap {
       if stands_for(layout, state) { state == found }

@@ -37,7 +37,6 @@ pub inline fn Exits.of(moves: [HeadMoves], nth: Int, offers: Offers, holders: Ho
         and exits.follows(moves[asking[done]], asking[done], nth, offers, holders)
     }
 
-    spec before = exits
     if not follow(
       moves[index],
       index,
@@ -49,20 +48,11 @@ pub inline fn Exits.of(moves: [HeadMoves], nth: Int, offers: Offers, holders: Ho
     ) {
       return none
     }
-
-    prove every done in 0..next + 1 {
-      exits.follows(moves[asking[done]], asking[done], nth, offers, holders)
-    } by {
-      if asking[done] != index {
-        still_follows(before, exits, moves[asking[done]], asking[done], nth, offers, holders)
-      }
-    }
   }
 
   prove every index in holders.present {
     0 <= index < moves.size and exits.follows(moves[index], index, nth, offers, holders)
   } by {
-    zero_has_no_bits()
     cases asking.has(index)
   }
 
@@ -100,7 +90,6 @@ inline fn follow(
   ends = moves.ends[..group_size]
   var leaks: Mask = 0
   for lane in 0..group_size {
-    invariant takers.includes(old takers)
     invariant if leaks == 0 {
       every done in 0..lane {
         every n in 0..64 {
@@ -122,8 +111,6 @@ inline fn follow(
       follow_head(holding[lane] & legal, request, end, offers, holders, edit takers)
     (square.crossing[lane], square.upper[lane]) = (crossing, upper)
     leaks |= leaked
-    proof bits.of_and(holding[lane], legal)
-    prove holding[lane] == holders.of_head(group_size * index + lane)
     prove every n in 0..64 {
       way_of(moves, index, nth, offers, holders, lane, n)
         == if has_bit(holding[lane] & legal, n) {
@@ -175,11 +162,9 @@ inline fn follow_head(
   proof bits.of_subset(inner, holders.of_head(request.inner))
   leaks = inner & ~holders.of_head(request.inner)
   if request.appended is some(appended) {
-    proof bits.of_subset(middle, holders.of_head(appended))
     return (0, upper, leaks | (middle & ~holders.of_head(appended)))
   }
 
-  proof bits.of_or(takers.crossing[end], middle)
   takers.crossing[end] |= middle
   (middle, upper, leaks)
 }
@@ -277,19 +262,4 @@ spec fn Takers.includes(self, other: Takers) -> Bool {
       if has_bit(other.crossing[end], n) { has_bit(@crossing[end], n) }
     }
   }
-}
-
-proof fn still_follows(
-  before: Exits,
-  after: Exits,
-  moves: HeadMoves,
-  index: Int,
-  nth: Int,
-  offers: Offers,
-  holders: Holders,
-) {
-  require before.follows(moves, index, nth, offers, holders), after.takers.includes(before.takers)
-  require after.squares.size == before.squares.size,
-    after.squares.get(index) == before.squares.get(index)
-  claim after.follows(moves, index, nth, offers, holders)
 }

@@ -34,7 +34,6 @@ pub proof fn frees_in_one_half(head: Heap, tail: Heap, address: Int) {
   }
 
   first = u64(1) <<% address
-  prove first & (first -% 1) == 0 by bits
   prove head.is_start(address) == (head.starts & first != 0) by bits
   prove tail.is_start(address) == (tail.starts & first != 0) by bits
   frees_from_bit(head, tail, first)
@@ -110,15 +109,8 @@ proof fn bytes_of_whole(head: Heap, tail: Heap, region: Region) {
   } by bits
 
   prove every i in 0..64 {
-    if end <= i < first { not whole.is_used(i) }
-  } by bits
-
-  prove every i in 0..64 {
     filled_below(tail, first).is_used(i) == (i < first or whole.is_used(i))
   } by bits
-
-  prove end == 0 or head.is_used(end - 1) by bits
-  prove first == region or whole.is_used(first) by bits
 }
 
 // Each gap is an inner one, the middle one or an upper one.
@@ -140,24 +132,7 @@ proof fn three_kinds_of_gap(
     is_gap(head, from, to, end) or (from == end and to == first) or is_gap(filled, from, to, region)
   }
 
-  if is_gap(filled, from, to, region) {
-    prove not filled.is_used(from)
-    prove first < from
-  }
-
-  if is_gap(whole, from, to, region) {
-    if from < end {
-      prove whole.is_used(end - 1) and to < end
-      prove is_gap(head, from, to, end)
-    } else {
-      if from <= first {
-        prove not whole.is_used(from) and from < first
-        prove from == end and to == first
-      } else {
-        prove is_gap(filled, from, to, region)
-      }
-    }
-  }
+  if is_gap(filled, from, to, region) { prove not filled.is_used(from) }
 }
 
 proof fn chosen_is_ahead(
@@ -173,8 +148,6 @@ proof fn chosen_is_ahead(
   require is_gap(state, from, to, region), to - from >= size
   claim gap is some((start, length))
     and rank(policy, start, start + length) <= rank(policy, from, to)
-
-  prove is_vacant(state, from, from + size, region)
 }
 
 pub fn size_of(gap: (Int, Int)?) -> Int {
@@ -225,16 +198,11 @@ pub proof fn chooses_best_of_three(
     three_kinds_of_gap(whole, head, filled, end, first, region, start, start + length)
   }
 
-  if end < first {
-    three_kinds_of_gap(whole, head, filled, end, first, region, end, first)
-  }
-
   if upper is some((start, length)) {
     three_kinds_of_gap(whole, head, filled, end, first, region, start, start + length)
   }
 
   if best is some((start, length)) {
-    prove is_gap(whole, start, start + length, region) and length >= size
     prove every from in 0..region {
       every to in from + size..region + 1 {
         if is_gap(whole, from, to, region) {
@@ -242,13 +210,12 @@ pub proof fn chooses_best_of_three(
         }
       }
     } by {
+      // Any other gap is one of the three kinds, and is behind the best of its kind.
       three_kinds_of_gap(whole, head, filled, end, first, region, from, to)
       if is_gap(head, from, to, end) { chosen_is_ahead(inner, head, size, policy, end, from, to) }
       if is_gap(filled, from, to, region) {
         chosen_is_ahead(upper, filled, size, policy, region, from, to)
       }
-
-      cases policy
     }
   }
 }
@@ -266,6 +233,5 @@ pub proof fn takes_chosen_gap(
   spec outcome = state.after(:allocate(size), problem, region)
   claim outcome is :illegal or outcome == :done(state.with_block(gap.0, size))
 
-  prove is_vacant(state, gap.0, gap.0 + size, region)
   prove state.place(size, problem.policy, region) == gap.0
 }

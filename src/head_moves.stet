@@ -25,8 +25,6 @@ pub fn HeadMoves.of(numbering: Heads, index: Int, policy: Policy, sizes: [ByteCo
   group = numbering.heaps.chunk(index, group_size)
   prove every lane in 0..group_size {
     is_head(group[lane], numbering.cut) and group[lane].live_bytes() == group[0].live_bytes()
-  } by {
-    prove heads.is_in_place(numbering.heaps, group_size * index + lane, numbering.cut)
   }
 
   ends = group.map(head => u8(head.used.bit_width()))
@@ -62,7 +60,6 @@ fn frees_of(numbering: Heads, group: [Heap]) -> List<[u32; group_size]> {
     spec before = frees
     var starts = head.starts, block = 0
     while starts != 0 {
-      invariant frees.size == before.size and 0 <= block <= frees.size
       invariant every k in 0..frees.size {
         every done in 0..lane { frees[k][done] == before[k][done] }
       }
@@ -73,7 +70,6 @@ fn frees_of(numbering: Heads, group: [Heap]) -> List<[u32; group_size]> {
       proof bits.of_lowest_cleared(starts)
       proof stays_a_head(head, u64(1) << address, numbering.cut)
       frees[block][lane] = u32(numbering.number_of(head.without_block(address)))
-      prove leads_to(numbering, frees[..block + 1][block][lane], head.without_block(address))
       block += 1
       starts &= starts - 1
     }
@@ -105,8 +101,6 @@ fn request(numbering: Heads, head: Heap, size: ByteCount, policy: Policy) -> Req
 
   proof heap.room_is_free(head, size, end)
   if end > head.live_bytes() and chosen_gap(head, size, policy, end) is some((start, gap)) {
-    proof grows_a_head(head, start, size, numbering.cut)
-    prove head.is_used(end - 1) and gap < end
     return Request {
       inner_gap: u8(gap),
       inner_start: u8(start),

@@ -81,17 +81,6 @@ pub fn Heads.new(sizes: [ByteCount], cut: Int) -> Heads {
   if heaps.size > max_heads { panic("there are too many heads") }
   var numbers = List.filled(3.pow(cut), unlisted), ends = List.filled(heaps.size, left_over)
   for number, head in heaps {
-    invariant ends.size == heaps.size
-    invariant every done in 0..number { is_in_place(heaps, done, cut) }
-    invariant every code, known in numbers {
-      known == unlisted or (known < heaps.size and code_of(heaps[known]) == code)
-    }
-
-    invariant every done, end in ends {
-      end == left_over
-        or (end == heaps[done].used.bit_width() and numbers.get(code_of(heaps[done])) == u32(done))
-    }
-
     if not is_in_place(heaps, number, cut) { panic("the heads are listed wrongly") }
     if numbers[code_of(head)] == unlisted {
       numbers[code_of(head)] = u32(number)
@@ -174,10 +163,7 @@ pub inline fn Heads.number_of(self, head: Heap) -> Int {
   claim if is_head(head, @cut) and result < @heaps.size { @heaps[result] == head }
 
   number = @numbers[code_of(head)]
-  proof if is_head(head, @cut) and number < @heaps.size {
-    prove is_in_place(@heaps, number, @cut)
-    codes_differ(head, @heaps[number], @cut)
-  }
+  proof if is_head(head, @cut) and number < @heaps.size { codes_differ(head, @heaps[number], @cut) }
 
   number
 }
@@ -196,8 +182,6 @@ pub inline fn Heads.going_with(self, tail: Heap, index: u16) -> u64 {
   prove every lane in 0..64 {
     if has_bit(members, lane) { @goes_with(tail, group_size * index + lane) }
   } by {
-    prove @ends[group_size * index + lane] <= first
-    prove is_in_place(@heaps, group_size * index + lane, @cut)
     halves.ends_before_tail(@heaps[group_size * index + lane], tail)
   }
 
@@ -229,9 +213,6 @@ pub proof fn splits_one_way(
   require numbering.goes_with(tail, number), numbering.joins(tail, number, state)
   require numbering.goes_with(other_tail, other), numbering.joins(other_tail, other, state)
   claim tail == other_tail and number == other
-
-  prove is_in_place(numbering.heaps, number, numbering.cut)
-  prove is_in_place(numbering.heaps, other, numbering.cut)
 
   head_is_found(numbering.heaps[number], tail, numbering.cut)
   head_is_found(numbering.heaps[other], other_tail, numbering.cut)

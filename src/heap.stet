@@ -187,7 +187,6 @@ pub fn Heap.from_picture(picture: [u8], region: Region) -> Heap? {
   if picture.size != region { return none }
   var heap = empty
   for address, symbol in picture {
-    invariant every i in 0..address { picture[i] is '#' | '=' | '.' }
     invariant every i in 0..64 { has_bit(heap.used, i) == (i < address and picture[i] != '.') }
     invariant every i in 0..64 {
       has_bit(heap.starts, i) == (i < address and picture[i] == '#')
@@ -296,7 +295,6 @@ pub proof fn room_is_free(heap: Heap, size: ByteCount, region: Int) {
     if is_vacant(heap, start, start + size, region) { heap.live_bytes() + size <= region }
   } by {
     fills_vacant_bytes(heap.used, start, start + size)
-    prove span(start, start + size) >> region == 0 by bits
     fits_in_region(heap.used, span(start, start + size), region)
   }
 }
@@ -371,18 +369,10 @@ proof fn bits_of_drawn(state: Heap, text: [u8], at: Int, region: Region) {
   claim every i in 0..64 {
     has_bit(state.starts, i) == (i < region and text[at + i] == '#')
   }
-
-  bits.are_below(state.used, region)
-  bits.of_subset(state.starts, state.used)
 }
 
 // A picture is of one heap.
 pub proof fn is_drawn_once(state: Heap, other: Heap, text: [u8], at: Int, region: Region) {
   require state.is_drawn(text, at, region), other.is_drawn(text, at, region)
   claim state == other
-
-  bits_of_drawn(state, text, at, region)
-  bits_of_drawn(other, text, at, region)
-  bits.are_same(state.used, other.used)
-  bits.are_same(state.starts, other.starts)
 }

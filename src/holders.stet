@@ -18,43 +18,21 @@ pub inline fn Holders.of(tails: [Tail]) -> Holders {
   width = tails.map(tail => Int(tail.groups[tail.groups.size - 1].index) + 1).max() else 0
   var masks = List.filled(group_size * width, Mask(0))
   for n, tail in tails {
-    invariant masks.size == group_size * width
     invariant every done in 0..n { has_column(masks, done, tails[done].groups) }
     invariant every later in n..64 { has_column(masks, later, []) }
 
-    spec before = masks
     write_column(edit masks, n, tail.groups)
-    prove every other in 0..64 {
-      if other != n {
-        every index in 0..width {
-          word_at(masks, index, other) == word_at(before, index, other)
-        }
-      }
-    }
   }
 
   spec columns = masks
   var present = List<Int>()
   for index in 0..width {
-    invariant masks.size == columns.size
     invariant every at in group_size * index..masks.size { masks[at] == columns[at] }
     invariant every number in 0..group_size * index {
       is_transposed(masks[number], columns, number)
     }
 
-    invariant every number in 0..group_size * index {
-      masks[number] == 0 or present.has(number / group_size)
-    }
-
     if transpose(edit masks.chunk(index, group_size)) { present.push(index) }
-    prove every number in group_size * index..group_size * (index + 1) {
-      is_transposed(masks[number], columns, number)
-    } by {
-      prove masks[number] == masks.chunk(index, group_size)[number % group_size]
-      prove every n in 0..64 {
-        columns.chunk(index, group_size)[n] == word_at(columns, index, n)
-      }
-    }
   }
 
   holders = Holders { masks, present }
@@ -71,19 +49,7 @@ inline fn write_column(edit masks: [Mask], n: Int, groups: [Group]) {
   claim masks.size == old masks.size and has_column(masks, n, groups)
   claim every at in 0..masks.size { at % group_size == n or masks[at] == (old masks)[at] }
 
-  for next, group in groups {
-    invariant masks.size == old masks.size
-    invariant every at in 0..masks.size { at % group_size == n or masks[at] == (old masks)[at] }
-    invariant every done in 0..next {
-      word_at(masks, groups[done].index, n) == groups[done].members
-    }
-
-    invariant every index in 0..65_536 {
-      word_at(masks, index, n) == 0 or any done in 0..next { groups[done].index == index }
-    }
-
-    masks[group_size * Int(group.index) + n] = group.members
-  }
+  for group in groups { masks[group_size * Int(group.index) + n] = group.members }
 }
 
 // None of the tails has a head that's beyond the list.
@@ -135,9 +101,5 @@ proof fn reads_column(holders: Holders, columns: [Mask], n: Int, groups: [Group]
   zero_has_no_bits()
   prove every number in 0..group_size * 65_536 {
     has_bit(holders.of_head(number), n) == have(groups, number)
-  } by {
-    word = word_at(columns, number / group_size, n)
-    prove has_bit(holders.of_head(number), n) == has_bit(word, number % group_size)
-    prove have(groups, number) == has_bit(word, number % group_size)
   }
 }

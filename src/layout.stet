@@ -74,18 +74,11 @@ pub fn Rules.failing_request(self, layout: Layout) -> ByteCount? {
   }
 
   largest = try @sizes.last_where(size => size <= allowance)
-  prove every size in @sizes { size > allowance or size <= largest }
   places = places_for(largest, gaps)
   prove every state: Heap {
     if @is_layout_of(layout, state) { has_room(state, largest, @region) == (places != 0) }
   } by {
     finds_room(layout, state, @region, gaps, largest, places)
-  }
-
-  prove every state: Heap {
-    every size in 1..largest {
-      if has_room(state, largest, @region) { has_room(state, size, @region) }
-    }
   }
 
   if places == 0 { largest } else { none }
@@ -123,7 +116,6 @@ inline fn Rules.after_request(self, layout: Layout, size: ByteCount) -> Layout {
   } by {
     bit = opening.trailing_zeros()
     chooses_alike(layout, state, @region, gaps, size, places, @policy, bit)
-    prove has_one_more(longer, layout, bit, size)
     packing.gains_block(longer, layout, bit, size, state)
   }
 
@@ -153,17 +145,6 @@ pub inline fn each_free(layout: Layout, visit: fn(Layout)) {
   var above = layout
   spec var done = 0
   while above != 0 {
-    invariant layout.count_ones() % 2 == 1 or is_rest(layout, above, done)
-    invariant every offer(freed, _) returned _ {
-      every state: Heap {
-        if stands_for(layout, state) {
-          any address in 0..64 {
-            state.is_start(address) and stands_for(freed, state.without_block(address))
-          }
-        }
-      }
-    }
-
     invariant every state: Heap {
       every address in 0..64 {
         if stands_for(layout, state)
@@ -329,9 +310,6 @@ inline fn free_bits(layout: Layout, width: Int) -> u64 {
 
   inside = inside_blocks(layout)
   free = ~(inside | layout) & (u64.max_value() >> (64 - width))
-  prove every bit in 0..64 {
-    has_bit(free, bit) == (bit < width and not has_bit(inside, bit) and not has_bit(layout, bit))
-  } by bits
 
   free
 }
@@ -343,7 +321,6 @@ inline fn inside_blocks(layout: Layout) -> u64 {
   var inside = layout
   for step in 0..6 { inside ^= inside <<% (1 << step) }
   prove inside == layout ^ (inside <<% 1) by bits
-  proof adds_up_ones(layout, inside)
   inside
 }
 
@@ -356,15 +333,11 @@ inline fn places_for(size: ByteCount, gaps: u64) -> u64 {
 
   var places = gaps, covered = 1
   while covered < size and places != 0 {
-    invariant 1 <= covered <= size and has_runs(places, gaps, covered)
-
     step = min(covered, size - covered)
-    proof if step < 64 { lengthens_runs(places, gaps, covered, step) }
     places &= places >> step
     covered += step
   }
 
-  proof zero_has_no_bits()
   places
 }
 
@@ -384,15 +357,7 @@ inline fn choose(policy: Policy, places: u64) -> u64 {
     }
     :best_fit => {
       starts = places & ~(places <<% 1)
-      proof marks_starts(places)
       while starts & ~runs == 0 {
-        invariant length >= 1 and has_runs(runs, places, length)
-        invariant every bit in 0..64 {
-          if starts_run(places, bit) { run_at(places, bit) >= length - 1 }
-        }
-
-        proof bits.of_subset(starts, runs)
-        proof lengthens_runs(runs, places, length, 1)
         runs &= runs >> 1
         spec length += 1
       }
@@ -402,9 +367,6 @@ inline fn choose(policy: Policy, places: u64) -> u64 {
     }
     :worst_fit => {
       while runs & (runs >> 1) != 0 {
-        invariant length >= 1 and runs != 0 and has_runs(runs, places, length)
-
-        proof lengthens_runs(runs, places, length, 1)
         runs &= runs >> 1
         spec length += 1
       }
@@ -432,10 +394,6 @@ pub fn unpack(layout: Layout) -> Heap {
 
   var unpacked = heap.empty, above = layout
   while above != 0 {
-    invariant every rest: Heap {
-      if stands_for(above, rest) { stands_for(layout, rest.with_blocks_of(unpacked)) }
-    }
-
     spec (longer, before) = (above, unpacked)
     opening = lowest_bit(above)
     closing = lowest_bit(above ^ opening)
@@ -447,14 +405,12 @@ pub fn unpack(layout: Layout) -> Heap {
     } by {
       peels_block(longer, rest)
       block = Heap { used: closing - opening, starts: opening }
-      prove stands_for(longer, rest.with_blocks_of(block))
       prove rest.with_blocks_of(block).with_blocks_of(before)
         == rest.with_blocks_of(unpacked) by bits
     }
   }
 
   proof packing.empty_stands_for_empty()
-  prove heap.empty.with_blocks_of(unpacked) == unpacked
   unpacked
 }
 
@@ -464,11 +420,7 @@ pub fn pack(unpacked: Heap) -> Layout {
     stands_for(result, unpacked) and block_count(result) == unpacked.block_count()
   }
 
-  proof packing.empty_stands_for_empty()
-  if unpacked.starts == 0 {
-    prove if unpacked.is_drawable() { unpacked == heap.empty } by bits
-    return empty
-  }
+  if unpacked.starts == 0 { return empty }
 
   opening = lowest_bit(unpacked.starts)
   rest = unpacked.without_block_from(opening)

@@ -82,10 +82,6 @@ pub fn Listing.of(set: StateSet, region: Region, page_size: Int = 4000) -> Listi
 fn layouts_of(numbering: Heads) -> List<Layout> {
   claim are_packed(result, numbering)
 
-  prove every number, head in numbering.heaps { head.is_drawable() } by {
-    prove heads.is_in_place(numbering.heaps, number, numbering.cut)
-  }
-
   parallel.map(numbering.heaps, head => layout.pack(head))
 }
 
@@ -100,28 +96,9 @@ fn runs_of(set: StateSet, head_layouts: [Layout]) -> List<Run> {
   claim are_in_order(result)
 
   var runs = List<Run>()
-  for tail, groups in set.tails {
-    invariant every run in runs { run.is_from(set) }
-    invariant every done, its_groups in set.tails {
-      _rest.has(done) or has_runs_for(runs, done, its_groups, head_layouts)
-    }
+  for tail, groups in set.tails { add_runs(set, tail, groups, head_layouts, edit runs) }
 
-    spec before = runs
-    add_runs(set, tail, groups, head_layouts, edit runs)
-    prove every done, its_groups in set.tails {
-      if has_runs_for(before, done, its_groups, head_layouts) {
-        has_runs_for(runs, done, its_groups, head_layouts)
-      }
-    }
-  }
-
-  spec unsorted = runs
   runs.sort_by_int(run => sort_key(run.tail))
-  prove every source: Heap {
-    every size in 0..max_cut + 1 {
-      if has_run(unsorted, source, size) { has_run(runs, source, size) }
-    }
-  }
 
   prove every later in 0..runs.size {
     every earlier in 0..later { runs[earlier].tail <= runs[later].tail }
@@ -157,11 +134,6 @@ inline fn add_runs(
   head_bytes = min(tail.used.trailing_zeros(), set.heads.cut)
   for blocks, count in counts {
     invariant every run in runs { run.is_from(set) }
-    invariant every source: Heap {
-      every size in 0..max_cut + 1 {
-        if has_run(old runs, source, size) { has_run(runs, source, size) }
-      }
-    }
 
     invariant every done in 0..blocks { counts[done] == 0 or has_run(runs, tail, done) }
 
@@ -192,7 +164,6 @@ inline fn counts_of(groups: [Group], head_layouts: [Layout]) -> [u32; max_cut + 
         and (done.members == 0 or counts[blocks_for(done, head_layouts)] > 0)
     }
 
-    prove group.members == 0 or group.members.count_ones() > 0 by bits
     counts[blocks_in(group, head_layouts)] += u32(group.members.count_ones())
   }
 
@@ -213,15 +184,6 @@ fn pages_of(runs: [Run], page_size: Int) -> List<Page> {
   }
 
   for index, run in runs {
-    invariant page.last == u64.max_value()
-      and page.to_run == runs.size
-      and 0 <= page.from_run <= index
-    invariant every earlier in 0..page.from_run {
-      runs[earlier].last < page.first or page.earlier_runs.has(earlier)
-    }
-
-    invariant every found: Layout { found >= page.first or are_paged(pages, runs, found) }
-
     if count >= page_size and run.tail > page.first {
       next = Page {
         ..page,
@@ -230,25 +192,12 @@ fn pages_of(runs: [Run], page_size: Int) -> List<Page> {
         from_run: index,
       }
 
-      spec (before, current) = (pages, page)
       pages.push(Page { ..replace(edit page, next), last: run.tail - 1, to_run: index })
-      spec finished = pages[pages.size - 1]
-      prove every found: Layout { found >= run.tail or are_paged(pages, runs, found) } by {
-        prove found < current.first or every k, other in runs {
-          if other.tail <= found <= other.last { finished.has(k, found) }
-        }
-
-        adds_page(before, finished, runs, found)
-      }
 
       count = 0
     }
 
     count += run.count
-  }
-
-  prove every found: Layout { are_paged(pages + [page], runs, found) } by {
-    adds_page(pages, page, runs, found)
   }
 
   pages.push(page)
@@ -296,10 +245,6 @@ inline fn Listing.layouts_on(self, page: Page) -> List<Layout> {
     indexes[page.earlier_runs.size + index - page.from_run] == index
   }
 
-  prove every index: Int {
-    indexes.has(index) == (page.earlier_runs.has(index) or page.from_run <= index < page.to_run)
-  }
-
   var layouts = List<Layout>()
   layouts.reserve(indexes.sum(index => Int(@runs[index].count)))
   for next, index in indexes {
@@ -328,7 +273,6 @@ inline fn collect(run: Run, head_layouts: [Layout], page: Page, edit layouts: Li
   layouts.grow_by(run.count, layout.empty)
   edit room = layouts[..]
   for next, group in run.groups {
-    invariant 0 <= count <= room.size
     invariant every found: Layout {
       room[..count].has(found)
         == ((old layouts).has(found)
@@ -369,7 +313,6 @@ inline fn collect_group(
 
   var left = members, count = start
   while left != 0 {
-    invariant room.size == old room.size and 0 <= count <= room.size
     invariant every lane in 0..group_size {
       if has_bit(left, lane) { has_bit(members, lane) }
     }
@@ -382,21 +325,13 @@ inline fn collect_group(
 
     proof bits.of_lowest_cleared(left)
     next = tail | heads[left.trailing_zeros()]
-    spec before = room[..count]
     room[count] = next
     is_on_page = next -% page.first <= page.last - page.first
-    prove is_on_page == (page.first <= next <= page.last)
     count += Int(is_on_page)
-    prove room[..count] == if is_on_page { before + [next] } else { before }
-    prove every found: Layout {
-      is_among(found, tail, heads, members, left & (left - 1))
-        == (found == next or is_among(found, tail, heads, members, left))
-    }
 
     left &= left - 1
   }
 
-  proof zero_has_no_bits()
   count
 }
 

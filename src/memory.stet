@@ -12,7 +12,6 @@ pub type Memory { bytes: List<u8>, ceiling: ByteCount }
 pub fn Memory.new(region: Region, ceiling: ByteCount) -> Memory {
   claim result.mirrors(heap.empty, region, ceiling)
 
-  proof zero_has_no_bits()
   Memory { bytes: List.filled(region, vacant), ceiling }
 }
 
@@ -190,8 +189,5 @@ pub proof fn mirrors_release(
   } by {
     prove 0 <= start < region and before.bytes[start] == start + 1
     prove every address in start..end { address < region and before.bytes[address] == start + 1 }
-    prove every address, tag in before.bytes {
-      if tag == start + 1 { start <= address < end }
-    }
   }
 }

@@ -109,15 +109,6 @@ inline fn Choice.of(
 
   var later_sizes = upper_sizes
   for n in 0..64 {
-    invariant every k in 0..64 {
-      later_sizes[k]
-        == if k < n and is_taken(policy, size, firsts[k] -% end, upper_sizes[k]) {
-          firsts[k] -% end
-        } else {
-          upper_sizes[k]
-        }
-    }
-
     middle = firsts[n] -% end
     later_sizes[n] = if is_taken(policy, size, middle, upper_sizes[n]) {
       middle
@@ -126,9 +117,7 @@ inline fn Choice.of(
     }
   }
 
-  spec middle = choice.otherwise_middle
   for gap in 0..Int(end) {
-    invariant choice.otherwise_middle == middle
     invariant every done in 0..max_cut + 1 {
       every n in 0..64 {
         has_bit(choice.inner_if[done], n)

@@ -60,17 +60,9 @@ pub proof fn ones_in_word(layout: u64, bit: Int) {
   require bit >= 0
   claim ones(layout, bit) <= ones(layout, 64) <= 64
     and (bit < 64 or ones(layout, bit) == ones(layout, 64))
-
-  ones_grow(layout, min(bit, 64), max(bit, 64))
 }
 
-pub proof fn empty_stands_for_empty() {
-  claim stands_for(0, heap.empty)
-
-  zero_has_no_bits()
-  ones_grow(0, 0, 64)
-  prove every bit in 0..reach { shows(0, bit, heap.empty) } by { ones_grow(0, 0, bit) }
-}
+pub proof fn empty_stands_for_empty() { claim stands_for(0, heap.empty) }
 
 // A layout stands for at most one heap.
 pub proof fn stands_for_one(layout: u64, state: Heap, other: Heap) {
@@ -79,21 +71,8 @@ pub proof fn stands_for_one(layout: u64, state: Heap, other: Heap) {
 
   prove every address in 0..64 { state.symbol_at(address) == other.symbol_at(address) } by {
     bit = bit_of(layout, address)
-    ones_in_word(layout, bit)
     prove shows(layout, bit, state) and shows(layout, bit, other)
   }
-
-  bits.of_subset(state.starts, state.used)
-  bits.of_subset(other.starts, other.used)
-  prove every k in 0..64 {
-    has_bit(state.used, k) == has_bit(other.used, k)
-      and has_bit(state.starts, k) == has_bit(other.starts, k)
-  } by {
-    prove state.symbol_at(k) == other.symbol_at(k)
-  }
-
-  bits.are_same(state.used, other.used)
-  bits.are_same(state.starts, other.starts)
 }
 
 // What the heap has at a bit's address.
@@ -103,8 +82,6 @@ pub proof fn reads_bit(layout: u64, state: Heap, bit: Int) {
   claim state.is_used(address_of(layout, bit)) == (has_bit(layout, bit) or is_inside(layout, bit))
 
   prove shows(layout, bit, state)
-
-  bits.of_subset(state.starts, state.used)
 }
 
 // `long` is `short` with a block of `size` bytes in the free ones that begin at the bit `opening`.
@@ -129,18 +106,6 @@ proof fn counts_one_more(long: u64, short: u64, opening: Int, size: Int, bit: In
   }
 
   claim if bit > opening + size { ones(long, bit) == ones(short, bit - 1) + 2 }
-
-  ones_match(long, 0, short, 0, min(bit, opening))
-  if bit > opening {
-    ones_grow(long, opening + 1, min(bit, opening + size))
-    ones_grow(short, opening, min(bit, opening + size))
-    prove has_bit(long, opening) and ones(long, opening + 1) == ones(long, opening) + 1
-    if bit > opening + size {
-      prove has_bit(long, opening + size)
-        and ones(long, opening + size + 1) == ones(long, opening + size) + 1
-      ones_match(long, opening + size + 1, short, opening + size, bit - opening - size - 1)
-    }
-  }
 }
 
 // The heaps' pictures are the same, but for a block in one where the other has free bytes.
@@ -176,12 +141,8 @@ proof fn shows_alike(
 
   counts_one_more(long, short, opening, size, bit)
   counts_one_more(long, short, opening, size, opening + size)
-  unfold shows(long, bit, fuller)
-  unfold shows(short, bit, emptier)
   if bit < opening { addresses_rise(short, bit, opening) }
   if bit > opening + size {
-    unfold shows(short, bit - 1, emptier)
-    prove has_bit(long, bit) == has_bit(short, bit - 1)
     if bit - 1 > opening + size { addresses_rise(short, opening + size, bit - 1) }
   }
 }
@@ -196,7 +157,6 @@ pub proof fn gains_block(long: u64, short: u64, opening: Int, size: ByteCount, s
   prove every address in start..start + size {
     not state.is_used(address) and not state.is_start(address)
   } by {
-    counts_one_more(long, short, opening, size, opening + address - start)
     reads_bit(short, state, opening + address - start)
   }
 
@@ -224,7 +184,6 @@ pub proof fn loses_block(long: u64, short: u64, opening: Int, size: ByteCount, s
   }
 
   counts_one_more(long, short, opening, size, opening + size)
-  counts_one_more(long, short, opening, size, opening + size + 1)
   reads_bit(long, state, opening + size + 1)
   erases_block(state, start, size)
   counts_one_more(long, short, opening, size, 65)
@@ -253,8 +212,6 @@ proof fn draws_block(state: Heap, start: Int, size: ByteCount) {
 
   claim differ_by_block(state.with_block(start, size), state, start, size)
   claim state.with_block(start, size).is_drawable() by bits
-
-  prove heap.adds_block(state, state.with_block(start, size), start, start + size)
 }
 
 proof fn erases_block(state: Heap, start: Int, size: ByteCount) {
@@ -268,7 +225,6 @@ proof fn erases_block(state: Heap, start: Int, size: ByteCount) {
   claim state.without_block(start).is_drawable()
 
   heap.spans_block(state, start, start + size)
-  prove heap.removes_block(state, state.without_block(start), start, start + size)
   stays_drawable(state, u64(1) <<% start)
 }
 
@@ -285,10 +241,7 @@ pub proof fn starts_clear(layout: u64, state: Heap, end: Int) {
   claim ones(layout, end) == 0
   decreases end
 
-  if end > 0 {
-    starts_clear(layout, state, end - 1)
-    reads_bit(layout, state, end - 1)
-  }
+  if end > 0 { starts_clear(layout, state, end - 1) }
 }
 
 // A heap that ends by an address has a layout that takes one more bit for each block.
@@ -300,6 +253,5 @@ pub proof fn ends_clear(layout: u64, state: Heap, end: Int, bit: Int) {
   claim address_of(layout, bit) + Int(not is_closing(layout, bit)) <= end
   claim bit < end + ones(layout, 64) / 2
 
-  ones_in_word(layout, bit + 1)
   reads_bit(layout, state, if is_closing(layout, bit) { bit - 1 } else { bit })
 }

@@ -38,8 +38,6 @@ pub fn check(problem: Problem, region: Region, example: Counterexample) {
     invariant every done in example.steps[..index] { done.after.live_bytes() <= problem.ceiling }
 
     move_number = index + 1
-    prove follows(problem, region, example, index)
-      == (state.after(step.move, problem, region) == :done(step.after))
     next = match state.after(step.move, problem, region) {
       :illegal => fail Flaw { move_number, reason: :illegal }
       :no_room => fail Flaw { move_number, reason: :fails_early }

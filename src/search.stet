@@ -113,8 +113,6 @@ fn Search.run(edit self, grid: Grid, budget: Budget, tuning: Tuning) -> Result? 
   count = @shards.size
   var last = List.filled(count, Level {})
   loop {
-    invariant @state_count() <= budget
-
     depth = @levels.size
     bundle_count = @shards.sum(shard => shard.level_size())
     if bundle_count == 0 {

@@ -62,13 +62,8 @@ inline fn scan_lanes<lanes>(
     invariant at == count * (region + 1)
       and batch.count == old batch.count + count
       and starts_line(text, at)
-    invariant every state: Heap {
-      batch.has(numbering, state)
-        == ((old batch).has(numbering, state) or lists(text, 0, at, region, state))
-    }
 
     found = heap_on<lanes>(text[at..at + line_room], region) else break
-    prove found.is_drawn(text, at, region)
     proof lists_one_more(text, 0, at, region, found)
     keep(batch.add(numbering, found))
     at += region + 1
@@ -89,8 +84,6 @@ inline fn heap_on<lanes>(line: [u8], region: Region) -> Heap? {
     places_of<lanes>(line, '.'),
     bytes,
   )
-  prove every k in 0..64 { has_bit(bytes, k) == (k < region) } by bits
-  proof bits.of_subset(state.used, bytes)
   proof bits.are_below(state.used, region)
   if line[region] == '\n' { state } else { none }
 }
@@ -137,11 +130,6 @@ pub fn read_batch(file: io.File, start: Int, end: Int, region: Region, numbering
   var batch = Batch.new(), buffer = List.filled(buffer_size + line_room, u8(0)), at = start
   while at < end {
     invariant at == start + batch.count * (region + 1) and buffer.size == buffer_size + line_room
-    invariant every contents: List<u8> {
-      if io.holds(file.name, contents) and starts_line(contents, start) {
-        is_read_into(batch, contents, start, region, numbering)
-      }
-    }
 
     size = file.read_at(at, edit buffer[..min(buffer_size, end - at)])
 
@@ -149,7 +137,6 @@ pub fn read_batch(file: io.File, start: Int, end: Int, region: Region, numbering
     buffer[size..size + line_room].fill(0)
     spec before = batch
     count = scan(buffer[..size + line_room], region, numbering, edit batch, _ => {})
-    prove count * (region + 1) <= size
     prove every contents: List<u8> {
       if io.holds(file.name, contents) and starts_line(contents, start) {
         is_read_into(batch, contents, start, region, numbering)
@@ -158,7 +145,6 @@ pub fn read_batch(file: io.File, start: Int, end: Int, region: Region, numbering
       prove starts_line(contents, at)
       prove contents[at..at + size] == buffer[..size]
       lists_same_part(contents, at, buffer[..size + line_room], count * (region + 1), region)
-      lists_in_two(contents, start, at, at + count * (region + 1), region)
     }
 
     if count == 0 { break }
@@ -189,7 +175,6 @@ pub proof fn lists_one_more(text: [u8], from: Int, at: Int, region: Region, foun
       == (lists(text, from, at, region, state) or state == found)
   }
 
-  prove every inside in at + 1..at + region + 1 { not starts_line(text, inside) }
   prove every state: Heap {
     if state.is_drawn(text, at, region) { state == found }
   } by {
@@ -212,16 +197,6 @@ pub proof fn lists_same_part(text: [u8], at: Int, part: [u8], size: Int, region:
   claim starts_line(text, at + size)
   claim every state: Heap {
     lists(text, at, at + size, region, state) == lists(part, 0, size, region, state)
-  }
-
-  prove every state: Heap {
-    every k in 0..size {
-      if starts_line(part, k) and state.is_drawn(part, k, region) {
-        lists(text, at, at + size, region, state)
-      }
-    }
-  } by {
-    is_same_line(text, at, part, size, region, state, k)
   }
 
   prove every state: Heap {
@@ -250,12 +225,4 @@ proof fn is_same_line(
   require starts_line(text, at), starts_line(part, size)
   claim starts_line(text, at + k) == starts_line(part, k)
   claim state.is_drawn(text, at + k, region) == state.is_drawn(part, k, region)
-
-  prove every i in 0..size { text[at + i] == part[i] }
-  prove every i in at..at + size { text[i] == part[i - at] }
-  prove part[size - 1] == '\n' and text[at + size - 1] == '\n'
-
-  if k + region >= size {
-    prove not state.is_drawn(text, at + k, region) and not state.is_drawn(part, k, region)
-  }
 }

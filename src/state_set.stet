@@ -92,12 +92,6 @@ fn states_with(numbering: Heads, tail: Heap, groups: [Group]) -> List<Heap> {
 
   var states = List<Heap>()
   for at, group in groups {
-    invariant every state: Heap {
-      states.has(state) == any number in 0..numbering.heaps.size {
-        have(groups[..at], number) and numbering.joins(tail, number, state)
-      }
-    }
-
     for lane in 0..group_size {
       invariant every state: Heap {
         states.has(state) == any number in 0..numbering.heaps.size {
@@ -137,8 +131,6 @@ pub inline fn StateSet.covers(self, tail: Heap, groups: [Group], wanted: fn(Grou
     }
 
     asked = wanted(group)
-    proof bits.of_subset(asked, members)
-    prove if asked & ~members == 0 { @holds_all(tail, group.index, asked) }
     missing |= asked & ~members
   }
 
@@ -196,7 +188,6 @@ pub inline fn Batch.add(edit self, numbering: Heads, state: Heap) -> Int {
 
   (number, tail) = numbering.split(state)
   receipt = @add_member(tail, number)
-  prove @holds(tail, number)
   receipt
 }
 
@@ -227,7 +218,6 @@ inline fn Batch.add_member(edit self, tail: Heap, number: Int) -> Int {
 
   prove @entries[at].tail == tail and @entries[at].group.index == index
   @entries[at].group.members = bits.with_bit(@entries[at].group.members, number % group_size)
-  prove @entries[at].group.has(number)
   @count += 1
   group_size * at + number % group_size
 }
@@ -308,7 +298,6 @@ pub fn Pile.into_set(take self, take numbering: Heads) -> StateSet {
   for at in 0..tails.size {
     invariant @tails.keys() == tails and lists.size == at
     invariant every done in 0..at { lists[done] == piled.value_at(done) }
-    invariant every later in at..tails.size { @tails.value_at(later) == piled.value_at(later) }
 
     lists.push(@tails.value_at(at).take())
   }
@@ -318,8 +307,6 @@ pub fn Pile.into_set(take self, take numbering: Heads) -> StateSet {
       is_tidied(numbering, tails[done], lists[done], piled.value_at(done))
     }
 
-    invariant every later in at..lists.size { lists[later] == piled.value_at(later) }
-
     tidy(numbering, tails[at], edit groups)
   })
 
@@ -327,13 +314,8 @@ pub fn Pile.into_set(take self, take numbering: Heads) -> StateSet {
   for at in 0..tails.size {
     invariant @tails.keys() == tails and lists.size == tails.size
     invariant every done in 0..at { @tails.value_at(done) == tidied[done] }
-    invariant every later in at..tails.size { lists[later] == tidied[later] }
 
     @tails.value_at(at) = lists[at].take()
-  }
-
-  prove every tail, groups in @tails {
-    piled.has(tail) and is_tidied(numbering, tail, groups, piled[tail])
   }
 
   StateSet { heads: numbering, tails: take @tails, listed_count: @listed_count }

@@ -36,13 +36,11 @@ inline fn swap_quarters<half>(edit words: [u64], low_bits: u64, original: ProofO
   claim has_squares_moved(words, original, half)
 
   for base in 0..64 by 2 * half {
-    invariant words.size == 64
     invariant every k in 0..64 {
       words[k] == if k < base { swapped(old words, k, half, low_bits) } else { (old words)[k] }
     }
 
     for i in base..base + half {
-      invariant words.size == 64
       invariant every k in 0..64 {
         words[k]
           == if k < i or base + half <= k < i + half {
@@ -61,7 +59,6 @@ inline fn swap_quarters<half>(edit words: [u64], low_bits: u64, original: ProofO
   prove every i in 0..64 {
     every j in 0..64 { is_moved(words, original, half, i, j) }
   } by {
-    prove words[i] == swapped(old words, i, half, low_bits)
     moves_bit<half>(old words, words, original, low_bits, i, j)
   }
 }
@@ -99,17 +96,6 @@ spec fn swapped(words: [u64], i: Int, half: Int, low_bits: u64) -> u64 {
   }
 }
 
-proof fn swaps_bits<half>(upper: u64, lower: u64, low_bits: u64, j: Int) {
-  require 0 <= j < 64, every k in 0..64 { has_bit(low_bits, k) == (k % (2 * half) < half) }
-
-  spec moved = ((upper >> half) ^ lower) & low_bits
-  spec is_left = j % (2 * half) < half
-  claim has_bit(upper ^ (moved <<% half), j)
-    == if is_left { has_bit(upper, j) } else { has_bit(lower, j - half) } by bits
-  claim has_bit(lower ^ moved, j)
-    == if is_left { has_bit(upper, j + half) } else { has_bit(lower, j) } by bits
-}
-
 proof fn moves_bit<half>(
   before: [u64],
   after: [u64],
@@ -131,15 +117,7 @@ proof fn moves_bit<half>(
     and 0 <= j - step < 64
     and 0 <= (if is_upper { i + half } else { i - half }) < 64 by bits
   prove source(i, j, half) == source(i + step, j - step, 2 * half) by bits
-  prove source(j, i, half) == source(j - step, i + step, 2 * half) by bits
-  if is_upper {
-    swaps_bits<half>(before[i], before[i + half], low_bits, j)
-  } else {
-    swaps_bits<half>(before[i - half], before[i], low_bits, j)
-  }
 
   prove has_bit(after[i], j) == has_bit(before[i + step], j - step)
   prove is_moved(before, original, 2 * half, i + step, j - step)
-  unfold is_moved(before, original, 2 * half, i + step, j - step)
-  unfold is_moved(after, original, half, i, j)
 }

@@ -118,10 +118,6 @@ proof fn is_member(set: StateSet, tail: Heap, number: Int) {
   claim 0 <= number < set.heads.heaps.size and number < max_heads
   claim is_below(set.heads.heaps[number], tail)
   claim set.has(tail.with_blocks_of(set.heads.heaps[number]))
-
-  prove 0 <= number < set.heads.heaps.size
-  prove set.heads.goes_with(tail, number)
-  prove set.heads.joins(tail, number, tail.with_blocks_of(set.heads.heaps[number]))
 }
 
 // What's known of one of a tail's heads.
@@ -142,13 +138,6 @@ proof fn is_known(checker: Checker, tail: Tail, n: Int, number: Int, holders: Ho
     )
   claim holders.present.has(index) and has_bit(holders.of_head(number), n)
   claim any group in tail.groups { group.index == index and has_bit(group.members, lane) }
-
-  is_member(checker.set, tail.blocks, number)
-  unfold holders.describes(n, tail.groups)
-  prove any group in tail.groups { group.index == index and has_bit(group.members, lane) }
-  prove index < checker.moves.size
-    and checker.moves[index].describes(numbering, index, checker.problem.policy, checker.sizes)
-  prove numbering.heaps[group_size * index + lane] == numbering.heaps[number]
 }
 
 // If the tail holds the number that a table gives for a head, the set has the two together.
@@ -163,11 +152,6 @@ proof fn reaches_head(
   require is_listed(checker.set, tail), holders.describes(n, tail.groups)
   require has_bit(holders.of_head(number), n), leads_to(checker.set.heads, number, head)
   claim checker.set.has(tail.blocks.with_blocks_of(head))
-
-  unfold holders.describes(n, tail.groups)
-  zero_has_no_bits()
-  prove have(tail.groups, number)
-  is_member(checker.set, tail.blocks, number)
 }
 
 proof fn frees_stay(checker: Checker, tail: Tail, n: Int, holders: Holders) {
@@ -197,11 +181,9 @@ proof fn free_stays(
   claim checker.keeps_move(tail, number, :free(address))
 
   is_known(checker, tail, n, number, holders)
-  zero_has_no_bits()
   (index, lane) = (number / group_size, number % group_size)
   (numbering, moves) = (checker.set.heads, checker.moves[index])
   head = numbering.heaps[number]
-  whole = tail.blocks.with_blocks_of(head)
   halves.frees_in_one_half(head, tail.blocks, address)
   if head.is_start(address) {
     freed = head.without_block(address)
@@ -213,21 +195,13 @@ proof fn free_stays(
     } by {
       prove leads_within(holders, index, next)
       unfold leads_within(holders, index, next)
-      prove holders.of_head(group_size * index + lane) & ~holders.of_head(next[lane]) == 0
-      bits.of_subset(holders.of_head(number), holders.of_head(next[lane]))
       reaches_head(checker, tail, n, holders, next[lane], freed)
     }
-
-    prove checker.set.has(whole.without_block(address))
   }
 
   if tail.blocks.is_start(address) {
-    prove checker.set.holds(tail.blocks.without_block(address), group_size * index + lane)
     is_member(checker.set, tail.blocks.without_block(address), number)
-    prove checker.set.has(whole.without_block(address))
   }
-
-  unfold checker.keeps_move(tail, number, :free(address))
 }
 
 proof fn request_stays(
@@ -263,31 +237,20 @@ proof fn request_stays(
   (moves, head) = (checker.moves[index], numbering.heaps[number])
   whole = tail.blocks.with_blocks_of(head)
   halves.live_bytes_add_up(head, tail.blocks)
-  unfold checker.keeps_move(tail, number, :allocate(size))
-  if whole.live_bytes() + size > problem.ceiling {
-    prove whole.after(:allocate(size), problem, checker.region) is :illegal
-    return
-  }
+  if whole.live_bytes() + size > problem.ceiling { return }
 
   unfold moves.describes_head(numbering, lane, head, problem.policy, checker.sizes)
   request = moves.requests[nth][lane]
   end = head.used.bit_width()
-  prove request.describes(numbering, head, size, problem.policy)
-  prove 0 <= n < 64 and has_bit(offers.legal_with[moves.live_bytes], n) by {
-    unfold offers.describes(n, tail.blocks, size, problem, checker.region, numbering.cut)
-  }
+  prove 0 <= n < 64 and has_bit(offers.legal_with[moves.live_bytes], n)
 
   way = way_for(request, u8(end), offers, n)
-  prove way == way_of(moves, index, nth, offers, holders, lane, n) by {
-    zero_has_no_bits()
-    unfold way_of(moves, index, nth, offers, holders, lane, n)
-  }
+  prove way == way_of(moves, index, nth, offers, holders, lane, n)
 
   is_crossing = index < exits.squares.size and has_bit(exits.squares[index].crossing[n], lane)
   is_upper = index < exits.squares.size and has_bit(exits.squares[index].upper[n], lane)
   prove is_followed(way, n, holders, exits.takers, is_crossing, is_upper) by {
     prove exits.follows(moves, index, nth, offers, holders)
-    unfold exits.follows(moves, index, nth, offers, holders)
   }
 
   way_is_right(numbering, head, tail.blocks, n, size, problem, checker.region, request, offers)
@@ -309,15 +272,12 @@ proof fn request_stays(
   if way is :crossing(_) {
     prove checker.keeps_crossing(tail, n, size, end, exits)
     unfold checker.keeps_crossing(tail, n, size, end, exits)
-    bits.of_and(exits.squares[index].crossing[n], moves.ending_at[end])
     prove checker.set.holds(tail.blocks.with_block(end, size), group_size * index + lane)
     is_member(checker.set, tail.blocks.with_block(end, size), number)
   }
 
   if way is :upper {
-    unfold checker.keeps_upper(tail, n, size, offers, exits)
     if offers.uppers[n] is some((start, _)) {
-      prove checker.set.holds(tail.blocks.with_block(start, size), group_size * index + lane)
       is_member(checker.set, tail.blocks.with_block(start, size), number)
     }
   }
@@ -376,9 +336,6 @@ proof fn way_is_right(
   }
 
   unfold request.describes(numbering, head, size, problem.policy)
-  unfold offers.describes(n, tail, size, problem, region, numbering.cut)
-  unfold way_for(request, u8(end), offers, n)
-  prove head.is_drawable() and tail.is_drawable()
   halves.ends_before_tail(head, tail)
   first = first_address(tail, region)
   (inner, upper) = (request.inner_choice(), offers.uppers[n])
@@ -399,13 +356,14 @@ proof fn way_is_right(
     halves.size_of(upper),
   )
   best = best_of_three(problem.policy, size, inner, (end, first - end), upper)
+
+  // The masks pick the best of the three kinds of gap, and that's the best in the whole heap.
   prove if way is :to_head(_) { best is some(gap) and gap.0 == start }
   prove if way is :crossing(_) { best is some(gap) and gap.0 == end }
   prove if way is :upper { best == upper }
   halves.chooses_best_of_three(head, tail, size, problem.policy, region, inner, upper)
   if best is some(gap) {
     halves.takes_chosen_gap(tail.with_blocks_of(head), size, problem, region, gap)
-    prove 0 <= gap.0 <= 64 - size
     block_joins_either_half(head, tail, gap.0, size)
   }
 }
@@ -458,7 +416,6 @@ proof fn checker_is_right(checker: Checker, tails: [Tail]) {
   } by {
     if tails.first_where(tail => tail.blocks == blocks) is some(tail) {
       prove checker.keeps_move(tail, number, move)
-      unfold checker.keeps_move(tail, number, move)
     }
   }
 }
@@ -472,16 +429,6 @@ proof fn move_stays(checker: Checker, tail: Tail, number: Int, move: Move) {
   claim checker.keeps_move(tail, number, move)
 
   is_member(checker.set, tail.blocks, number)
-  if move is :free(address) and 0 <= address < 64 {
-    unfold checker.keeps_frees(tail)
-  } else {
-    if move is :allocate(size) and checker.sizes.has(size) {
-      prove checker.keeps_requests(tail, size)
-      unfold checker.keeps_requests(tail, size)
-    } else {
-      unfold checker.keeps_move(tail, number, move)
-    }
-  }
 }
 
 proof fn closed_is_safe(problem: Problem, region: Region, set: StateSet) {

@@ -14,19 +14,7 @@ proof fn splices_in(layout: Layout, bit: Int, size: ByteCount) {
   spec longer = below | opening | (opening <<% size) | ((layout ^ below) <<% 1)
   claim has_one_more(longer, layout, bit, size)
 
-  prove every k in 0..64 {
-    has_bit(opening, k) == (k == bit) and has_bit(opening <<% size, k) == (k == bit + size)
-  } by bits
-
   prove every k in 0..64 { has_bit(below, k) == (k < bit and has_bit(layout, k)) } by bits
-  prove every k in 0..64 {
-    has_bit((layout ^ below) <<% 1, k) == (k > bit and has_bit(layout, k - 1))
-  } by bits
-
-  bits.of_or(below, opening)
-  bits.of_or(below | opening, opening <<% size)
-  bits.of_or(below | opening | (opening <<% size), (layout ^ below) <<% 1)
-  prove not has_bit(layout, 63) by bits
 }
 
 // `rest` is the layout from the bit `from` on, which is between two blocks.
@@ -86,10 +74,7 @@ proof fn frees_next_block(
   lowest_bit_is(rest)
   prove from <= opening and has_bit(layout, opening)
   bits.ones_grow(layout, from, opening)
-  prove without_opening != 0 by {
-    zero_has_no_bits()
-    bits.ones_grow(layout, opening + 1, 64)
-  }
+  prove without_opening != 0 by { bits.ones_grow(layout, opening + 1, 64) }
 
   lowest_bit_is(without_opening)
   closing = next - 1
@@ -113,7 +98,6 @@ proof fn frees_next_block(
     finds_opening(layout, state, address, from, next)
     bit = packing.bit_of(layout, address)
     prove has_bit(rest, bit) and opening <= bit <= closing
-    prove bit != closing and not has_bit(without_opening, bit)
     prove bit == opening
   }
 }
@@ -130,12 +114,6 @@ proof fn splices_out(layout: Layout, above: u64, opening: Int, closing: Int, fre
   claim has_one_more(layout, freed, opening, closing - opening)
 
   prove every k in 0..64 { has_bit(below, k) == (k < opening and has_bit(layout, k)) } by bits
-  prove every k in 0..64 { has_bit(above >> 1, k) == has_bit(above, k + 1) } by bits
-  bits.of_or(below, above >> 1)
-  prove every k in 0..64 {
-    has_bit(freed, k)
-      == if k < opening { has_bit(layout, k) } else { k >= closing and has_bit(layout, k + 1) }
-  }
 
   bits.ones_match(layout, 0, freed, 0, opening)
 }
@@ -151,7 +129,6 @@ proof fn finds_opening(layout: Layout, state: Heap, address: Int, from: Int, to:
   spec bit = packing.bit_of(layout, address)
   claim from <= bit < to and is_opening(layout, bit)
 
-  packing.ones_in_word(layout, bit)
   packing.reads_bit(layout, state, bit)
   if bit < from { packing.addresses_rise(layout, bit, from) }
   if bit > to { packing.addresses_rise(layout, to, bit) }
@@ -167,9 +144,7 @@ proof fn frees_no_more(layout: Layout, from: Int) {
     }
   } by {
     bits.ones_are_counted(layout)
-    zero_has_no_bits()
     if address >= address_of(layout, from) {
-      packing.ones_in_word(layout, packing.reach)
       finds_opening(layout, state, address, from, packing.reach)
     }
   }
@@ -188,9 +163,7 @@ proof fn adds_lowest_block(above: Layout, rest: Heap, start: Int, end: Int) {
   size = ByteCount(end - start)
   bits.ones_grow(above, 0, start)
   splices_in(above, start, size)
-  prove above & (opening -% 1) == 0 by bits
   prove opening <<% (end - start) == closing by bits
-  prove has_one_more(longer, above, start, size)
   packing.gains_block(longer, above, start, size, rest)
   prove heap.empty.with_block(start, size)
     == Heap { used: closing -% opening, starts: opening } by bits
@@ -206,11 +179,7 @@ proof fn peels_block(layout: Layout, rest: Heap) {
   claim stands_for(layout, rest.with_blocks_of(Heap { used: closing -% opening, starts: opening }))
 
   lowest_bit_is(layout)
-  prove layout ^ opening != 0 by bits
   lowest_bit_is(layout ^ opening)
-  prove every k in 0..64 {
-    has_bit(above, k) == has_bit(layout ^ opening ^ closing, k + 1)
-  } by bits
 
   prove above < 1 << 63 and layout == opening | closing | (above <<% 1) by bits
   adds_lowest_block(above, rest, layout.trailing_zeros(), (layout ^ opening).trailing_zeros())
@@ -281,7 +250,6 @@ pub proof fn joins(lower: Layout, upper: Layout, head: Heap, tail: Heap) {
   end = head.used.bit_width()
   halves.ends_before_tail(head, tail)
   prove every k in 0..64 { k < end or not head.is_used(k) } by bits
-  prove every k in 0..64 { k >= end or not tail.is_used(k) } by bits
   bits.ones_are_counted(lower)
   packing.starts_clear(upper, tail, end)
   bits.ones_grow(upper, 0, end)
@@ -292,12 +260,7 @@ pub proof fn joins(lower: Layout, upper: Layout, head: Heap, tail: Heap) {
   }
 
   bits.of_shifted_up(upper, blocks)
-  bits.of_or(lower, upper <<% blocks)
   prove is_joined(whole, lower, upper, end, blocks)
-  bits.of_or(tail.used, head.used)
-  bits.of_or(tail.starts, head.starts)
-  bits.of_subset(head.starts, head.used)
-  bits.of_subset(tail.starts, tail.used)
   state = tail.with_blocks_of(head)
   prove every address in 0..packing.reach + 1 {
     state.symbol_at(address)
@@ -344,10 +307,4 @@ proof fn counts_joined(
   require is_joined(whole, lower, upper, end, blocks), 0 <= bit <= packing.reach
   claim if bit <= end + blocks { ones(whole, bit) == ones(lower, bit) }
   claim if bit >= end + blocks { ones(whole, bit) == 2 * blocks + ones(upper, bit - blocks) }
-
-  bits.ones_match(whole, 0, lower, 0, min(bit, end + blocks))
-  if bit >= end + blocks {
-    bits.ones_grow(lower, min(end + blocks, 64), max(end + blocks, 64))
-    bits.ones_match(whole, end + blocks, upper, end, bit - end - blocks)
-  }
 }

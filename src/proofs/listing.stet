@@ -88,16 +88,6 @@ spec fn are_paged(pages: [Page], runs: [Run], found: Layout) -> Bool {
   }
 }
 
-proof fn adds_page(pages: [Page], page: Page, runs: [Run], found: Layout) {
-  require are_paged(pages, runs, found) or every index, run in runs {
-    if run.tail <= found <= run.last { page.has(index, found) }
-  }
-
-  claim are_paged(pages + [page], runs, found)
-
-  prove (pages + [page])[pages.size] == page
-}
-
 proof fn keys_keep_order(a: Layout, b: Layout) {
   claim (sort_key(a) <= sort_key(b)) == (a <= b) by bits
 }
@@ -107,10 +97,8 @@ proof fn has_a_head(set: StateSet, tail: Heap) {
   claim tail.is_drawable()
 
   group = set.tails[tail][0]
-  bits.of_lowest_cleared(group.members)
   number = group_size * group.index + group.members.trailing_zeros()
   prove group.has(number) and have(set.tails[tail], number)
-  prove set.heads.goes_with(tail, number)
 }
 
 // A run has the layout of its tail with each head of as many blocks.
@@ -129,7 +117,6 @@ proof fn joins_member(run: Run, set: StateSet, head_layouts: [Layout], group: Gr
   prove group.has(number) and have(run.groups, number)
   prove set.heads.goes_with(run.source, number)
   prove heads.is_in_place(set.heads.heaps, number, set.heads.cut)
-  prove number / group_size * group_size == group_size * group.index
   (head, lower) = (set.heads.heaps[number], head_layouts[number])
   prove layout.block_count(lower) == run.blocks
   end = min(run.source.used.trailing_zeros(), set.heads.cut)
@@ -180,7 +167,6 @@ proof fn is_in_set(run: Run, set: StateSet, head_layouts: [Layout], region: Regi
   }
 
   bits.ones_are_counted(found)
-  zero_has_no_bits()
   prove every group in run.groups {
     every lane in 0..group_size {
       if blocks_for(group, head_layouts) == run.blocks

@@ -28,25 +28,9 @@ spec fn is_best_run(word: u64, policy: Policy, bit: Int) -> Bool {
   }
 }
 
-proof fn runs_on(word: u64, bit: Int, step: Int) {
-  require 0 <= step <= run_at(word, bit)
-  claim run_at(word, bit + step) == run_at(word, bit) - step
-  decreases step
-
-  if step > 0 { runs_on(word, bit + 1, step - 1) }
-}
-
 proof fn lengthens_runs(marks: u64, word: u64, length: Int, step: Int) {
   require has_runs(marks, word, length), 1 <= step <= length, step < 64
   claim has_runs(marks & (marks >> step), word, length + step)
-
-  prove every bit in 0..64 {
-    has_bit(marks & (marks >> step), bit) == (run_at(word, bit) >= length + step)
-  } by {
-    prove has_bit(marks & (marks >> step), bit)
-      == (has_bit(marks, bit) and has_bit(marks, bit + step)) by bits
-    if run_at(word, bit) >= length { runs_on(word, bit, step) }
-  }
 }
 
 proof fn takes_first_run(word: u64) {
@@ -56,18 +40,11 @@ proof fn takes_first_run(word: u64) {
   claim chosen != 0
     and chosen == u64(1) <<% chosen.trailing_zeros()
     and is_best_run(word, :first_fit, chosen.trailing_zeros())
-
-  lowest_bit_is(word)
-  is_one_bit(word)
 }
 
 proof fn is_one_bit(word: u64) {
   require word != 0
   claim lowest_bit(word) != 0 and lowest_bit(word).trailing_zeros() == word.trailing_zeros() by bits
-}
-
-proof fn marks_starts(word: u64) {
-  claim every bit in 0..64 { has_bit(word & ~(word <<% 1), bit) == starts_run(word, bit) } by bits
 }
 
 proof fn takes_shortest_run(word: u64, starts: u64, runs: u64, length: Int) {
@@ -82,10 +59,6 @@ proof fn takes_shortest_run(word: u64, starts: u64, runs: u64, length: Int) {
     and chosen == u64(1) <<% chosen.trailing_zeros()
     and is_best_run(word, :best_fit, chosen.trailing_zeros())
 
-  prove every bit in 0..64 {
-    has_bit(starts & ~runs, bit) == (has_bit(starts, bit) and not has_bit(runs, bit))
-  } by bits
-
   lowest_bit_is(starts & ~runs)
   is_one_bit(starts & ~runs)
 }
@@ -99,24 +72,9 @@ proof fn takes_longest_run(word: u64, runs: u64, length: Int) {
     and is_best_run(word, :worst_fit, chosen.trailing_zeros())
 
   lengthens_runs(runs, word, length, 1)
-  zero_has_no_bits()
-  prove every bit in 0..64 { run_at(word, bit) <= length }
   lowest_bit_is(runs)
-  is_one_bit(runs)
   bit = runs.trailing_zeros()
   prove run_at(word, bit) == length and run_at(word, bit - 1) <= length
-  prove starts_run(word, bit)
-}
-
-proof fn adds_up_ones(layout: Layout, inside: u64) {
-  require inside == layout ^ (inside <<% 1)
-  claim every bit in 0..64 { has_bit(inside, bit) == is_inside(layout, bit + 1) }
-
-  prove every bit in 0..64 {
-    has_bit(inside, bit) == (has_bit(layout, bit) != has_bit(inside, bit - 1))
-  } by bits
-
-  prove every bit in 0..64 { has_bit(inside, bit) == is_inside(layout, bit + 1) }
 }
 
 // `gaps` has the bits that stand for the region's free bytes.
@@ -162,13 +120,10 @@ proof fn is_in_width(layout: Layout, state: Heap, region: Region, bit: Int) {
 
   packing.ones_in_word(layout, bit)
   if address_of(layout, bit) >= region and bit < 64 {
-    bits.are_below(state.used, region)
     prove every k in bit..64 { not has_bit(layout, k) } by {
       packing.ends_clear(layout, state, region, k)
       if bit < k { packing.addresses_rise(layout, bit, k) }
     }
-
-    bits.ones_grow(layout, bit, 64)
   }
 }
 
@@ -193,11 +148,7 @@ proof fn counts_gaps_below(layout: Layout, state: Heap, region: Region, gaps: u6
 
   decreases end
 
-  if end > 0 {
-    counts_gaps_below(layout, state, region, gaps, end - 1)
-    prove address_of(layout, end)
-      == address_of(layout, end - 1) + Int(not packing.is_closing(layout, end - 1))
-  }
+  if end > 0 { counts_gaps_below(layout, state, region, gaps, end - 1) }
 }
 
 // A run of gap bits is as many free bytes, up to a block or the region's end.
@@ -216,7 +167,6 @@ proof fn run_is_vacant(layout: Layout, state: Heap, region: Region, gaps: u64, b
 
   if has_bit(gaps, bit) {
     packing.reads_bit(layout, state, bit)
-    prove ones(layout, bit + 1) == ones(layout, bit) and address_of(layout, bit + 1) == start + 1
     run_is_vacant(layout, state, region, gaps, bit + 1)
   }
 }
@@ -228,18 +178,8 @@ proof fn run_is_gap(layout: Layout, state: Heap, region: Region, gaps: u64, bit:
   spec start = address_of(layout, bit)
   claim starts_run(gaps, bit) == (start == 0 or state.is_used(start - 1))
 
-  packing.reads_bit(layout, state, bit)
   if bit > 0 {
-    prove ones(layout, bit) == ones(layout, bit - 1) + Int(has_bit(layout, bit - 1))
-    if packing.is_closing(layout, bit - 1) {
-      prove bit > 1
-        and ones(layout, bit - 1) == ones(layout, bit - 2) + Int(has_bit(layout, bit - 2))
-      packing.reads_bit(layout, state, bit - 2)
-      prove address_of(layout, bit - 2) == start - 1
-    } else {
-      packing.reads_bit(layout, state, bit - 1)
-      prove address_of(layout, bit - 1) == start - 1
-    }
+    if packing.is_closing(layout, bit - 1) { packing.reads_bit(layout, state, bit - 2) }
   }
 }
 
@@ -261,10 +201,7 @@ proof fn vacancy_is_run(
     starts_run(gaps, bit) and run_at(gaps, bit) == to - from
   }
 
-  packing.ones_in_word(layout, bit)
   run_is_vacant(layout, state, region, gaps, bit)
-  prove not state.is_used(from)
-  run_is_gap(layout, state, region, gaps, bit)
 }
 
 proof fn finds_room(
@@ -280,20 +217,15 @@ proof fn finds_room(
     has_runs(places, gaps, size)
   claim has_room(state, size, region) == (places != 0)
 
-  zero_has_no_bits()
   if places != 0 {
-    lowest_bit_is(places)
     bit = places.trailing_zeros()
-    prove has_bit(gaps, bit)
     run_is_vacant(layout, state, region, gaps, bit)
-    prove is_vacant(state, address_of(layout, bit), address_of(layout, bit) + size, region)
   }
 
   prove every start in 0..region {
     if is_vacant(state, start, start + size, region) { places != 0 }
   } by {
     vacancy_is_run(layout, state, region, gaps, start, start + size)
-    prove has_bit(places, packing.bit_of(layout, start))
   }
 }
 
@@ -305,7 +237,6 @@ proof fn shortens_run(places: u64, gaps: u64, size: ByteCount, bit: Int) {
   decreases 64 - bit
 
   if has_bit(places, bit) { shortens_run(places, gaps, size, bit + 1) }
-  prove run_at(gaps, bit - 1) == if has_bit(gaps, bit - 1) { 1 + run_at(gaps, bit) } else { 0 }
 }
 
 proof fn chooses_alike(
@@ -328,7 +259,6 @@ proof fn chooses_alike(
   run_is_vacant(layout, state, region, gaps, bit)
   run_is_gap(layout, state, region, gaps, bit)
   end = start + run_at(gaps, bit)
-  prove is_gap(state, start, end, region)
   prove every from in 0..region {
     every to in from + size..region + 1 {
       if is_gap(state, from, to, region) { rank(policy, start, end) <= rank(policy, from, to) }
@@ -337,12 +267,6 @@ proof fn chooses_alike(
     other = packing.bit_of(layout, from)
     vacancy_is_run(layout, state, region, gaps, from, to)
     shortens_run(places, gaps, size, other)
-    prove rank(policy, bit, bit + run_at(places, bit))
-      <= rank(policy, other, other + run_at(places, other))
     if bit < other { packing.addresses_rise(layout, bit, other) }
-    cases policy
   }
-
-  prove is_choice(state, size, policy, region, start, end)
-  prove is_vacant(state, start, start + size, region)
 }
