@@ -29,10 +29,6 @@ pub proof fn of_subset(part: u64, whole: u64) {
   } by bits
 }
 
-pub proof fn of_and(a: u64, b: u64) {
-  claim every k in 0..64 { has_bit(a & b, k) == (has_bit(a, k) and has_bit(b, k)) } by bits
-}
-
 pub proof fn are_same(a: u64, b: u64) {
   require every k in 0..64 { has_bit(a, k) == has_bit(b, k) }
   claim a == b by bits

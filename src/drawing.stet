@@ -1,5 +1,4 @@
 // Draws layouts as `Heap.picture` draws their heaps, but eight bits at a time.
-import arrays
 import ./bits { match_from, ones }
 import ./heap { Heap }
 import ./layout { Layout }
@@ -126,29 +125,35 @@ inline fn piece_of(word: u64, carry: Int) -> Piece {
 
 data Piece { symbols: u64, size: Int where 0 <= it <= 8 }
 
-// What each byte of a layout looks like, and then the same for one that begins inside a block.
-const pieces: [Piece; 512] = {
-  var all = [Piece { symbols: 0, size: 0 }; 512]
-  for index, edit piece in all {
-    var is_inside = index >= 256
-    for bit in 0..8 {
-      is_one = (index >> bit) & 1 == 1
-      if not (is_one and is_inside) {
-        symbol: u8 = if is_one { '#' } else if is_inside { '=' } else { '.' }
-        piece.symbols |= u64(symbol) << (8 * piece.size)
-        piece.size += 1
-      }
-
-      is_inside = is_inside != is_one
-    }
-  }
-
+// What each byte of a layout looks like, and then the same for one that begins inside a block. A
+// proof can look inside a table of numbers, but not one of records.
+const piece_symbols: [u64; 512] = {
+  var all = [u64(0); 512]
+  for index, edit symbols in all { symbols = piece_for(index).symbols }
   all
 }
 
-// A proof can look inside a table of numbers, but not one of records.
-const piece_symbols: [u64; 512] = arrays.map(pieces, piece => piece.symbols)
-const piece_sizes: [u8; 512] = arrays.map(pieces, piece => u8(piece.size))
+const piece_sizes: [u8; 512] = {
+  var all = [u8(0); 512]
+  for index, edit size in all { size = u8(piece_for(index).size) }
+  all
+}
+
+fn piece_for(index: Int) -> Piece {
+  var piece = Piece { symbols: 0, size: 0 }, is_inside = index >= 256
+  for bit in 0..8 {
+    is_one = (index >> bit) & 1 == 1
+    if not (is_one and is_inside) {
+      drawn: u8 = if is_one { '#' } else if is_inside { '=' } else { '.' }
+      piece.symbols |= u64(drawn) << (8 * piece.size)
+      piece.size += 1
+    }
+
+    is_inside = is_inside != is_one
+  }
+
+  piece
+}
 
 // The rest of this file has the words that the claims use, and their lemmas.
 

@@ -105,7 +105,6 @@ inline fn follow(
       }
     }
 
-    spec earlier = takers
     (request, end) = (requests[lane], ends[lane])
     (crossing, upper, leaked) =
       follow_head(holding[lane] & legal, request, end, offers, holders, edit takers)

@@ -309,9 +309,7 @@ inline fn free_bits(layout: Layout, width: Int) -> u64 {
   }
 
   inside = inside_blocks(layout)
-  free = ~(inside | layout) & (u64.max_value() >> (64 - width))
-
-  free
+  ~(inside | layout) & (u64.max_value() >> (64 - width))
 }
 
 // Returns the bits that stand for live bytes. Each has an odd number of ones up to it.

@@ -135,7 +135,6 @@ pub fn read_batch(file: io.File, start: Int, end: Int, region: Region, numbering
 
     // The zeros give the last line its room, and can't complete one that's cut short.
     buffer[size..size + line_room].fill(0)
-    spec before = batch
     count = scan(buffer[..size + line_room], region, numbering, edit batch, _ => {})
     prove every contents: List<u8> {
       if io.holds(file.name, contents) and starts_line(contents, start) {
@@ -179,14 +178,6 @@ pub proof fn lists_one_more(text: [u8], from: Int, at: Int, region: Region, foun
     if state.is_drawn(text, at, region) { state == found }
   } by {
     heap.is_drawn_once(state, found, text, at, region)
-  }
-}
-
-pub proof fn lists_in_two(text: [u8], from: Int, middle: Int, to: Int, region: Region) {
-  require from <= middle <= to
-  claim every state: Heap {
-    lists(text, from, to, region, state)
-      == (lists(text, from, middle, region, state) or lists(text, middle, to, region, state))
   }
 }
 

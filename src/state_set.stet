@@ -187,8 +187,7 @@ pub inline fn Batch.add(edit self, numbering: Heads, state: Heap) -> Int {
   }
 
   (number, tail) = numbering.split(state)
-  receipt = @add_member(tail, number)
-  receipt
+  @add_member(tail, number)
 }
 
 inline fn Batch.add_member(edit self, tail: Heap, number: Int) -> Int {

@@ -3,7 +3,6 @@
 // Swaps bit j of word i with bit i of word j. Returns false if they're all 0.
 pub simd fn transpose(edit words: [u64]) -> Bool {
   require words.size == 64
-  claim words.size == 64
   claim every i in 0..64 {
     every j in 0..64 { has_bit(words[i], j) == has_bit((old words)[j], i) }
   }
@@ -87,12 +86,11 @@ spec fn source(within: Int, square: Int, side: Int) -> Int {
 spec fn swapped(words: [u64], i: Int, half: Int, low_bits: u64) -> u64 {
   require 1 <= half <= 32
 
+  word = words.get(i) else 0
   if i % (2 * half) < half {
-    (words.get(i) else 0)
-      ^ (((((words.get(i) else 0) >> half) ^ (words.get(i + half) else 0)) & low_bits) <<% half)
+    word ^ ((((word >> half) ^ (words.get(i + half) else 0)) & low_bits) <<% half)
   } else {
-    (words.get(i) else 0)
-      ^ ((((words.get(i - half) else 0) >> half) ^ (words.get(i) else 0)) & low_bits)
+    word ^ ((((words.get(i - half) else 0) >> half) ^ word) & low_bits)
   }
 }
 
