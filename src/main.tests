@@ -91,6 +91,16 @@ test "a search that outgrows the word says so" with scenarios {
   })
 }
 
+test "a search can go on to the largest region of all" with scenarios {
+  with_tool(() => {
+    searched = run_command("search --sizes 8 --ceiling 12 --policy worst-fit --from 60 --to 63")
+    expect searched.exit_code == 0
+    expect searched.stdout.ends_with(
+      "region 63 safe\n{".".repeat(63)}\n#======={".".repeat(55)}\n\nend\n"
+    )
+  })
+}
+
 test "a wrong command line is refused" with scenarios {
   (arguments, message) = each(
     (
