@@ -5,14 +5,14 @@
 import parallel
 import ./bundle { Bundle, Item, lane_count }
 import ./layout { Layout, Rules, block_count, end_address, live_bytes }
-import ./problem { ByteCount, Policy }
+import ./problem { ByteCount, Policy, max_region }
 
 // This leaves room in `bundle.max_bundles` for the bundles that are only partly filled.
 const max_columns = 700_000
 
 // Every move adds or removes a block, so it leads from one side to the other.
 pub type Columns {
-  pub readonly cut: Int,
+  pub readonly cut: Int where 0 <= it <= max_region,
   pub readonly sides: List<Side>,  // those with an even number of blocks, and then an odd one
   pub readonly count: Int,
   sizes: List<ByteCount>,
@@ -52,6 +52,10 @@ pub inline fn Placement.end(self) -> u8 { u8(@after >> 24) }
 pub const no_room: u8 = 64
 
 pub fn rank_of(gap: Int, size: ByteCount, policy: Policy) -> u8 {
+  proved require 0 <= gap <= max_region
+  claim never panics
+  claim (result < no_room) == (gap >= size)
+
   if gap < size { return no_room }
   match policy {
     :first_fit => 0

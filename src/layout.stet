@@ -27,7 +27,7 @@ pub type Rules {
   }
 
 // A run of free bytes. `opening` is the bit that stands for the first of them.
-pub data Gap { opening: u64, size: Int }
+pub data Gap { opening: u64, size: Int where 0 <= it <= max_region }
 
 // Says whether a word has room for the region's bytes, and for as many blocks as could be live.
 fn fits_in_word(problem: Problem, region: Region) -> Bool {

@@ -110,6 +110,27 @@ test "it gives the plain search's answers on long paths, wide words and many blo
   compare_with_plain(Problem { sizes, ceiling, policy: each(Policy.all) }, region, cut, 32, 30_000)
 }
 
+// The ceiling lets up to three of the smaller blocks be live, so there are few states.
+test "it gives the plain search's answers up to the largest region, and the highest cut" (
+  sizes: [Region; 2],
+  spare: u8,
+  below_largest: u8,
+  below_highest: u8,
+) {
+  set_time_limit(120s)
+  smaller = min(sizes[0], sizes[1])
+  problem = Problem {
+    sizes: [sizes[0], sizes[1]],
+    ceiling: smaller + Int(spare) % (3 * smaller),
+    policy: each(Policy.all),
+  }
+
+  largest = layout.largest_region(problem)
+  region = largest - each(0, Int(below_largest) % largest)
+  highest = widest_cut(Rules.new(problem, region), 2000)
+  compare_with_plain(problem, region, highest - each(0, Int(below_highest) % (highest + 1)), 2, 500)
+}
+
 test "a searcher's earlier regions don't change its answers" {
   problem = Problem { sizes: [1, 2, 4], ceiling: 6, policy: each(Policy.all) }
   var searcher = Searcher.new(problem, 9999)
