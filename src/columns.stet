@@ -244,15 +244,16 @@ pub fn Columns.ending_from(self, address: Int) -> u8 { u8(2 * address.clamp(0, @
 pub fn Columns.ending_before(self, address: Int) -> u8 { @ending_from(address) + 1 }
 
 // The columns with no inner gap that the policy would take for the nth size, if a later gap had
-// this size. Any gap that fits is taken ahead of one of size 0.
+// this size. Any gap that fits is taken ahead of one of size 0. Every inner gap is smaller than the
+// cut, so a gap of that size stands for all the larger ones.
 pub fn Columns.yielding_to(self, nth_size: Int, gap: Int) -> u16 {
   if nth_size >= @sizes.size { return u16(@ending_from(0)) }
-  u16((2 + nth_size) * (@cut + 2) + min(gap, @cut + 1))
+  u16(2 * (@cut + 2) + nth_size * (@cut + 1) + min(gap, @cut))
 }
 
 fn Columns.masks(self, side: Side) -> List<u64> {
   width = side.spans.size
-  var masks = List.filled((2 + @sizes.size) * (@cut + 2) * width, u64(0))
+  var masks = List.filled((2 * (@cut + 2) + @sizes.size * (@cut + 1)) * width, u64(0))
   for index in 0..width {
     var by_end = [u64(0); 65], later: u64 = 0
     for lane, column in side.layouts.chunk(index, 64) {
@@ -277,7 +278,7 @@ fn Columns.masks(self, side: Side) -> List<u64> {
 
       var higher = above[no_room]
       for rank in reverse 0..no_room { higher |= replace(edit above[rank], higher) }
-      for gap in 0..=@cut + 1 {
+      for gap in 0..=@cut {
         masks[Int(@yielding_to(nth_size, gap)) * width + index] = above[rank_of(gap, size, @policy)]
       }
     }
