@@ -1,12 +1,53 @@
 #!/bin/sh
-# Anyone may write a certificate, so a long list of sizes mustn't hold up the checker.
+# Anyone may write a certificate, so the time to check one has to stay in proportion to its length,
+# whichever of its parts are long. Each of these takes about a second, or less.
 set -eu
 
-{
-  echo 'safeheap certificate 1'
-  echo "sizes $(seq -s , 1000000 -1 1)"
-  printf 'ceiling 1\npolicy first-fit\nregion 2 safe\n..\n.#\nend\n'
-} > long.cert
+n=1000000
+repeat() { yes "$2" | head -n "$1"; }
 
-test "$(timeout 30 "$PROGRAM" check long.cert 2>&1)" \
-  = "safeheap: rejected: region 2: from .., allocate 1 leads to a heap that isn't listed"
+# With a ceiling of 3, each list allows the same requests as 1,2.
+{ seq 1 2; seq 4 $n; } > ascending.sizes
+{ seq $n -1 4; seq 2 -1 1; } > descending.sizes
+{ repeat $n 2; echo 1; } > repeated.sizes
+{ repeat $n 4; repeat $n 1; echo 2; } > illegal.sizes
+
+detours=$(printf '#.. allocate 1\n... free at 0')
+moves() {
+  echo 'region 3 unsafe'
+  repeat $n "$detours"
+  printf '#.. allocate 1\n##. allocate 1\n.#. free at 0\ncannot allocate %s\n' "$1"
+}
+
+closed=$("$PROGRAM" search --sizes 1,2 --ceiling 3 --from 4 2> /dev/null | grep '^[.#]')
+states() {
+  echo 'region 4 safe'
+  repeat $n "$closed"
+  echo "$1"
+}
+
+moves 2 > genuine.body
+moves 1 > served.body
+states '....' > closed.body
+states '####' > leaking.body
+
+while read -r body expected; do
+  for sizes in *.sizes; do
+    {
+      printf 'safeheap certificate 1\nsizes '
+      paste -s -d , "$sizes"
+      printf 'ceiling 3\npolicy first-fit\n'
+      cat "$body.body"
+      echo end
+    } > long.cert
+    if ! timeout 30 "$PROGRAM" check long.cert 2>&1 | grep -qxF "$expected"; then
+      echo "$body.body with $sizes was too slow, or didn't give: $expected"
+      exit 1
+    fi
+  done
+done <<END
+genuine region 3: unsafe, failing at move 1000004
+served safeheap: rejected: region 3: move 1000004 finds room
+closed region 4: safe, with 1,000,001 states listed
+leaking safeheap: rejected: region 4: from ####, free at 0 leads to a heap that isn't listed
+END
