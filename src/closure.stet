@@ -14,15 +14,16 @@ pub fn check(problem: Problem, region: Region, states: [Heap]) {
 
   listed = Set.of(states)
   if not listed.has(heap.empty) { fail Flaw.no_empty_heap }
-  leak = parallel.find_where(states, state => way_out(problem, region, listed, state) is not none)
+  ordered = heap.with_sizes_in_order(problem)
+  leak = parallel.find_where(states, state => way_out(ordered, region, listed, state) is not none)
   if leak is some(index) {
     from = states[index]
-    move = way_out(problem, region, listed, from) else panic("this state has a way out")
+    move = way_out(ordered, region, listed, from) else panic("this state has a way out")
     if from.after(move, problem, region) is :no_room { fail Flaw.request_fails(from, move) }
     fail Flaw.leaves_set(from, move)
   }
 
-  prove every state in states { way_out(problem, region, listed, state) is none }
+  prove every state in states { way_out(ordered, region, listed, state) is none }
   prove every outcome: Outcome { stays(listed, outcome) == is_within(states, outcome) }
   prove is_closed(problem, region, states)
   prove every moves: List<Move> { play(problem, region, moves) is not :no_room } by {
@@ -32,6 +33,7 @@ pub fn check(problem: Problem, region: Region, states: [Heap]) {
 
 // Returns a legal move from this state that fails, or leads to a state that isn't listed.
 fn way_out(problem: Problem, region: Region, listed: Set<Heap>, state: Heap) -> Move? {
+  proved require heap.are_ascending(problem.sizes)
   claim never panics
   claim terminates
   claim if result is some(move) { not stays(listed, state.after(move, problem, region)) }
@@ -40,6 +42,7 @@ fn way_out(problem: Problem, region: Region, listed: Set<Heap>, state: Heap) -> 
   }
 
   for size in problem.sizes {
+    if size > problem.ceiling - state.live_bytes() { break }
     if not stays(listed, state.after(:allocate(size), problem, region)) { return :allocate(size) }
   }
 

@@ -63,6 +63,23 @@ fn Heap.free(self, address: Int) -> Outcome {
   :done(Heap { used: @used & ~span(address, end), starts: @starts & ~span(address, end) })
 }
 
+// A certificate's list of sizes may be of any length. Once it's in order and has no repeats, a size
+// that fits in a region is among its first 63, so a loop over many moves should use this problem.
+pub fn with_sizes_in_order(problem: Problem) -> Problem {
+  claim are_ascending(result.sizes)
+  claim every region: Region {
+    every state: Heap {
+      every move: Move {
+        state.after(move, result, region) == state.after(move, problem, region)
+      }
+    }
+  }
+
+  var sizes = problem.sizes.sorted()
+  sizes.dedup()
+  Problem { ..problem, sizes }
+}
+
 // Returns the address at which the policy puts a block, or none if no gap is large enough.
 pub fn Heap.place(self, size: ByteCount, policy: Policy, region: Region) -> Int? {
   // Whatever the policy, a request is refused only if it fits nowhere, and a block never overlaps
@@ -210,6 +227,12 @@ pub fn Heap.from_picture(picture: [u8], region: Region) -> Heap? {
 }
 
 // The rest of this file has the words that the claims use, and their lemmas.
+
+pub spec fn are_ascending(sizes: [ByteCount]) -> Bool {
+  every later in 0..sizes.size {
+    every earlier in 0..later { sizes[earlier] < sizes[later] }
+  }
+}
 
 pub spec fn is_vacant(heap: Heap, start: Int, end: Int, region: Int) -> Bool {
   0 <= start <= end <= region and every address in start..end { not heap.is_used(address) }

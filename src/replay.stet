@@ -28,6 +28,7 @@ pub fn check(problem: Problem, region: Region, example: Counterexample) {
     every step in example.steps { step.after.live_bytes() <= problem.ceiling }
   }
 
+  ordered = heap.with_sizes_in_order(problem)
   var state = heap.empty, memory = Memory.new(region, problem.ceiling)
   for index, step in example.steps {
     invariant closure.play(problem, region, example.steps[..index].map(each => each.move))
@@ -38,7 +39,7 @@ pub fn check(problem: Problem, region: Region, example: Counterexample) {
     invariant every done in example.steps[..index] { done.after.live_bytes() <= problem.ceiling }
 
     move_number = index + 1
-    next = match state.after(step.move, problem, region) {
+    next = match state.after(step.move, ordered, region) {
       :illegal => fail Flaw { move_number, reason: :illegal }
       :no_room => fail Flaw { move_number, reason: :fails_early }
       :done(next) => next
