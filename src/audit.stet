@@ -5,6 +5,7 @@ import ./heap { Heap }
 import ./problem { Problem, Region, move_text }
 import ./reader { Malformed, Reader }
 import ./report { Report }
+import ./state_set { StateSet }
 
 pub data Rejected { message: Text }
 
@@ -20,7 +21,8 @@ pub fn audit(path: Path?) -> Report {
           :no_replay(flaw) => "move {flaw.move_number} {flaw.reason.message}"
           :not_closed => {
             :safe(set) = finding.evidence else panic("only a set can fail to be closed")
-            first_flaw(report.problem, finding.region, source.states_as_listed(set, finding.region))
+            states = source.states_as_listed(set, finding.region)
+            first_flaw(report.problem, finding.region, set, states)
           }
         }
 
@@ -34,8 +36,9 @@ pub fn audit(path: Path?) -> Report {
   }
 }
 
-// The bulk checker doesn't say what's wrong with a set, so this asks the plain one.
-fn first_flaw(problem: Problem, region: Region, states: [Heap]) -> Text {
+// The bulk checker doesn't say what's wrong with a set, so this asks the plain one. `states` are
+// those of the set, unless its file has changed since.
+fn first_flaw(problem: Problem, region: Region, set: StateSet, states: [Heap]) -> Text {
   closure.check(problem, region, states) catch flaw {
     return match flaw {
       :no_empty_heap => "the empty heap isn't listed"
@@ -45,5 +48,6 @@ fn first_flaw(problem: Problem, region: Region, states: [Heap]) -> Text {
     }
   }
 
+  if Set.of(states) == Set.of(set.list()) { panic("the bulk checker rejected a closed set") }
   "its states weren't closed, though they were when they were read again"
 }
