@@ -127,6 +127,13 @@ pub table prefers(policy: Policy, later: Int, earlier: Int) -> Bool {
   :worst_fit | _ | _ => later > earlier
 }
 
+// Says whether a block of this size could go at this address.
+pub inline fn Heap.fits(self, start: Int, size: ByteCount, region: Region) -> Bool {
+  claim result == is_vacant(self, start, start + size, region)
+
+  0 <= start <= region - size and @used & span(start, start + size) == 0
+}
+
 // The bytes have to be free.
 pub fn Heap.with_block(self, start: Int, size: ByteCount) -> Heap {
   require 0 <= start <= 64 - size

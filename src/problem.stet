@@ -16,6 +16,9 @@ pub table Policy | word: Str {
 
 // A program may ask for any of the sizes, as long as its live bytes stay within the ceiling. It may
 // free any of its blocks at any time.
+pub data Workload { sizes: List<ByteCount>, ceiling: ByteCount }
+
+// A workload, and the policy that serves it.
 pub data Problem { sizes: List<ByteCount>, ceiling: ByteCount, policy: Policy }
 
 pub fn sizes_text(sizes: [ByteCount]) -> Text { sizes.map(size => "{size}").join(",") }
