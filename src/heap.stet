@@ -39,7 +39,7 @@ fn Heap.allocate(self, size: ByteCount, problem: Problem, region: Region) -> Out
   :done(Heap { used: @used | span(start, start + size), starts: @starts | span(start, start + 1) })
 }
 
-fn Heap.free(self, address: Int) -> Outcome {
+pub fn Heap.free(self, address: Int) -> Outcome {
   claim (result is :done(_)) == @is_start(address)
   claim result is not :no_room
   claim if result is :done(next) { next == @without_block(address) }
@@ -170,6 +170,9 @@ pub fn Heap.is_start(self, address: Int) -> Bool { has(@starts, address) }
 pub inline fn Heap.is_drawable(self) -> Bool {
   @starts & ~@used == 0 and @used & ~@starts & ~(@used <<% 1) == 0
 }
+
+// Says whether the heap has a picture of this size.
+pub fn Heap.is_within(self, region: Region) -> Bool { @is_drawable() and @used >> region == 0 }
 
 fn has(bits: u64, index: Int) -> Bool { 0 <= index < 64 and (bits >> index) & 1 == 1 }
 

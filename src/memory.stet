@@ -15,6 +15,34 @@ pub fn Memory.new(region: Region, ceiling: ByteCount) -> Memory {
   Memory { bytes: List.filled(region, vacant), ceiling }
 }
 
+// Writes a heap's blocks, whether or not they're within the ceiling.
+pub fn Memory.of(state: Heap, region: Region, ceiling: ByteCount) -> Memory {
+  claim if state.is_within(region) { result.mirrors(state, region, ceiling) }
+
+  var bytes = List<u8>(), tag = vacant
+  for address in 0..region {
+    if state.is_start(address) { tag = u8(address + 1) }
+    if not state.is_used(address) { tag = vacant }
+    bytes.push(tag)
+  }
+
+  Memory { bytes, ceiling }
+}
+
+// Says whether the bytes have this heap's picture.
+pub fn Memory.shows(self, state: Heap) -> Bool {
+  claim every region: Region {
+    if @mirrors(state, region, @ceiling) { result }
+  }
+
+  for address, tag in @bytes {
+    symbol: u8 = if tag == vacant { '.' } else if tag == address + 1 { '#' } else { '=' }
+    if symbol != state.symbol_at(address) { return false }
+  }
+
+  true
+}
+
 // Writes a block. Returns false if it would pass the ceiling, leave the region or overwrite
 // another.
 pub fn Memory.fill(edit self, start: Int, size: ByteCount) -> Bool {

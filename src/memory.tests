@@ -1,3 +1,5 @@
+import ./pictures { heap_of }
+
 test "a block can't overwrite another, leave the region or pass the ceiling" {
   var memory = Memory.new(6, 4)
   expect memory.fill(1, 2)
@@ -22,4 +24,12 @@ test "a request is stuck only if it's within the ceiling and fits nowhere" {
   expect not memory.is_stuck_on(2)
   expect memory.is_stuck_on(3)
   expect not memory.is_stuck_on(4)
+}
+
+test "a region can begin with a heap's blocks, even if they're over the ceiling" {
+  var memory = Memory.of(heap_of(".#=##=="), 7, 2)
+  expect memory.bytes == [0, 2, 2, 4, 5, 5, 5]
+  expect memory.release(3)
+  expect memory.shows(heap_of(".#=.#=="))
+  expect not memory.shows(heap_of(each(".#=##==", ".##.#==", "...#===")))
 }

@@ -1,0 +1,172 @@
+// Checks the evidence that a region is unsafe for the ideal allocator, which is a plan that ends in
+// failure wherever blocks are put.
+import ./game { can_lead, is_legal, successors }
+import ./heap { Heap, has_room }
+import ./memory { Memory }
+import ./problem { ByteCount, Move, Region, Workload }
+
+pub type Action = then(Move) | cannot(size: ByteCount)
+
+pub data Line { state: Heap, action: Action }
+
+pub data Plan { lines: List<Line> }
+
+// `state` is the heap at fault.
+pub data Flaw { state: Heap, reason: Reason }
+
+pub type Reason =
+  | is_not_first
+  | is_first
+  | is_repeated
+  | illegal(Move)
+  | finds_no_room(Move)
+  | is_served(Move)
+  | has_no_later_line(Move, next: Heap)
+  | differs_in_memory
+
+pub fn Action.move(self) -> Move {
+  match self {
+    :then(move) => move
+    :cannot(size) => :allocate(size)
+  }
+}
+
+// Returns how many moves the longest play has, counting the request that fails.
+pub fn check(workload: Workload, region: Region, plan: Plan) -> Int {
+  claim succeeds == plan.is_genuine(workload, region)
+
+  // Every play stays within the ceiling and ends in a failure, and the longest has this many moves.
+  claim if succeeds {
+    plan.wins(workload, region, heap.empty, result)
+      and not plan.wins(workload, region, heap.empty, result - 1)
+  }
+
+  claim if succeeds { not game.is_safe(workload, region) }
+
+  first = plan.lines.first() else fail Flaw { state: heap.empty, reason: :is_not_first }
+  if first.state != heap.empty { fail Flaw { state: first.state, reason: :is_first } }
+  numbers = number_lines(plan.lines)
+
+  // A certificate's list of sizes may be of any length, and any of them may be on every line.
+  sizes = Set.of(workload.sizes)
+  var lengths = List.filled(plan.lines.size, 0)
+  for at, line in reverse plan.lines {
+    var longest = 0
+    for next in check_move(line, sizes, workload.ceiling, region) {
+      if numbers.get(next) is some(later) and later > at {
+        longest = max(longest, lengths[later])
+      } else {
+        fail Flaw { state: line.state, reason: :has_no_later_line(line.action.move(), next) }
+      }
+    }
+
+    lengths[at] = longest + 1
+  }
+
+  lengths[0]
+}
+
+// Returns the position of each heap's line.
+fn number_lines(lines: [Line]) -> Map<Heap, Int> {
+  var numbers = Map<Heap, Int>()
+  for at, line in lines {
+    if numbers.get_or_insert(line.state, at) != at {
+      fail Flaw { state: line.state, reason: :is_repeated }
+    }
+  }
+
+  numbers
+}
+
+// Returns the heaps that the line's move can lead to.
+fn check_move(line: Line, sizes: Set<ByteCount>, ceiling: ByteCount, region: Region) -> List<Heap> {
+  (state, move) = (line.state, line.action.move())
+  is_allowed = match move {
+    :allocate(size) => sizes.has(size) and size <= ceiling - state.live_bytes()
+    :free(address) => state.is_start(address)
+  }
+
+  if not is_allowed { fail Flaw { state, reason: :illegal(move) } }
+  reached = successors(state, move, region)
+  match line.action {
+    :then(_) => if reached.is_empty() { fail Flaw { state, reason: :finds_no_room(move) } }
+    :cannot(_) => if not reached.is_empty() { fail Flaw { state, reason: :is_served(move) } }
+  }
+
+  if not (state.is_within(region) and replays(line, ceiling, region)) {
+    fail Flaw { state, reason: :differs_in_memory }
+  }
+
+  reached
+}
+
+// Makes the line's move in a real region, and tries a request at every address.
+fn replays(line: Line, ceiling: ByteCount, region: Region) -> Bool {
+  state = line.state
+  before = Memory.of(state, region, ceiling)
+  match line.action {
+    :cannot(size) => before.is_stuck_on(size)
+    :then(:free(address)) => {
+      var after = copy before
+      state.free(address) is :done(next) and after.release(address) and after.shows(next)
+    }
+    :then(:allocate(size)) => {
+      for start in 0..region {
+        var after = copy before
+        is_placed = after.fill(start, size)
+        if is_placed != state.fits(start, size, region) { return false }
+        if is_placed and not after.shows(state.with_block(start, size)) { return false }
+      }
+
+      true
+    }
+  }
+}
+
+// The rest of this file has the words that the claims use.
+
+// The conditions that README.md gives. Each heap also has to have a picture, as any that was read
+// from a certificate does.
+pub spec fn Plan.is_genuine(self, workload: Workload, region: Region) -> Bool {
+  @lines.first() is some(first)
+    and first.state == heap.empty
+    and has_no_repeats(@lines)
+    and every at, line in @lines {
+      line.is_true(workload, region) and goes_on(@lines, at, region)
+    }
+}
+
+spec fn has_no_repeats(lines: [Line]) -> Bool {
+  every later in 0..lines.size {
+    every earlier in 0..later { lines[earlier].state != lines[later].state }
+  }
+}
+
+spec fn Line.is_true(self, workload: Workload, region: Region) -> Bool {
+  @state.is_within(region)
+    and is_legal(workload, @state, @action.move())
+    and (@action is :cannot(_))
+      == (@action.move() is :allocate(size) and not has_room(@state, size, region))
+}
+
+spec fn goes_on(lines: [Line], at: Int, region: Region) -> Bool {
+  lines.get(at) is some(line) and every next: Heap {
+    if can_lead(line.state, line.action.move(), region, next) {
+      any later in at + 1..lines.size { lines[later].state == next }
+    }
+  }
+}
+
+// Wherever blocks are put, following the plan from this heap makes only legal moves, stays within
+// the ceiling, and comes to a request that fits nowhere within this many moves.
+pub spec fn Plan.wins(self, workload: Workload, region: Region, state: Heap, moves: Int) -> Bool {
+  decreases moves
+
+  moves > 0 and state.live_bytes() <= workload.ceiling and any line in @lines {
+    line.state == state and is_legal(workload, state, line.action.move()) and every next: Heap {
+      if can_lead(state, line.action.move(), region, next) {
+        @wins(workload, region, next, moves - 1)
+      }
+    }
+  }
+}
