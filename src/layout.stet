@@ -122,6 +122,31 @@ inline fn Rules.after_request(self, layout: Layout, size: ByteCount) -> Layout {
   longer
 }
 
+// Calls `visit` with the layout that a new block makes at each address where it fits, lowest first.
+pub inline fn each_placement(layout: Layout, size: ByteCount, region: Region, visit: fn(Layout)) {
+  _ = first_placement(layout, size, region, next => {
+    visit(next)
+    false
+  })
+}
+
+// Returns the first of those layouts that's wanted.
+pub inline fn first_placement(
+  layout: Layout,
+  size: ByteCount,
+  region: Region,
+  is_wanted: fn(Layout) -> Bool,
+) -> Layout? {
+  var places = places_for(size, free_bits(layout, region + block_count(layout)))
+  while places != 0 {
+    next = with_block(layout, lowest_bit(places), size)
+    if is_wanted(next) { return next }
+    places ^= lowest_bit(places)
+  }
+
+  none
+}
+
 // Calls `visit` with the layout that's left when each block is freed.
 pub inline fn each_free(layout: Layout, visit: fn(Layout)) {
   claim every offer(freed, _) returned _ {
@@ -235,12 +260,9 @@ pub fn Rules.each_predecessor(self, layout: Layout, visit: fn(Layout)) {
   gaps = @gaps(layout)
   for size in @sizes {
     if size > @allowance(gaps) { break }
-    var places = places_for(size, gaps)
-    while places != 0 {
-      before = with_block(layout, lowest_bit(places), size)
+    each_placement(layout, size, @region, before => {
       if @failing_request(before) is none { visit(before) }
-      places ^= lowest_bit(places)
-    }
+    })
   }
 }
 

@@ -1,4 +1,5 @@
 import random
+import ./game
 import ./pictures { heap_of, random_heap }
 
 test "a block takes one bit more than its size" {
@@ -91,4 +92,13 @@ test "a layout unpacks to the heap that it was packed from, and is cut as its bl
   (lower, upper) = cut_at(layout, cut)
   expect joined(lower, upper) == layout and end_address(lower) <= cut
   expect upper == empty or (upper & (upper - 1)).trailing_zeros() > cut
+}
+
+test "a block's placements are those of the checker's rules" (size: SmallSize, seed: u64) {
+  var rng = random.new(seed), found = List<Heap>()
+  region = 1 + rng.below(63)
+  state = random_heap(region, edit rng)
+  if region + state.block_count() >= 64 { return }
+  each_placement(pack(state), size, region, next => found.push(unpack(next)))
+  expect found == game.successors(state, :allocate(size), region)
 }

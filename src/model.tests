@@ -1,6 +1,6 @@
 // A slow and obvious answer to the spec's question, for tests to compare with. It keeps a heap as a
 // picture, and calls none of the program's logic.
-import ./problem { Policy, Problem }
+import ./problem { Policy, Problem, Workload }
 
 pub data Answer {
   // Every heap that can be reached in as few moves as it takes to get stuck, or every heap that can
@@ -60,6 +60,35 @@ fn allocate(picture: Str, size: Int, policy: Policy) -> Text? {
   picture[..at] + "#" + "=".repeat(size - 1) + picture[at + size..]
 }
 
+// Every layout of the sizes within the ceiling.
+pub fn all_heaps(workload: Workload, region: Int) -> Set<Text> {
+  var pictures: List<Text> = [".".repeat(region)], done = 0
+  var found = Set.of(pictures)
+  while done < pictures.size {
+    for placed in requests(workload, pictures[done]) {
+      pictures.append(placed.filter(picture => found.add(picture)))
+    }
+
+    done += 1
+  }
+
+  found
+}
+
+// For each legal request, the heaps that it can lead to, from the lowest address up.
+fn requests(workload: Workload, picture: Str) -> List<List<Text>> {
+  live = picture.size - picture.count(".")
+  workload.sizes.filter(size => size <= workload.ceiling - live).map(size => {
+    var placed = List<Text>()
+    for at in 0..=picture.size - size {
+      if picture[at..at + size] != ".".repeat(size) { continue }
+      placed.push(picture[..at] + "#" + "=".repeat(size - 1) + picture[at + size..])
+    }
+
+    placed
+  })
+}
+
 // A problem that's small enough for `solve`. The sizes may repeat, or be above the ceiling.
 pub data SmallCase {
   sizes: [SmallSize; 3],
@@ -74,4 +103,8 @@ pub type SmallRegion = Int where 1 <= it <= 9
 
 pub fn SmallCase.problem(self) -> Problem {
   Problem { sizes: [@sizes[0], @sizes[1], @sizes[2]], ceiling: @ceiling, policy: @policy }
+}
+
+pub fn SmallCase.workload(self) -> Workload {
+  Workload { sizes: @problem().sizes, ceiling: @ceiling }
 }
