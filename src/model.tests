@@ -60,6 +60,33 @@ fn allocate(picture: Str, size: Int, policy: Policy) -> Text? {
   picture[..at] + "#" + "=".repeat(size - 1) + picture[at + size..]
 }
 
+// The ideal allocator's answer. It has pictures only if the region is safe.
+pub fn solve_ideally(workload: Workload, region: Int) -> Answer {
+  empty = ".".repeat(region)
+  moves = all_heaps(workload, region).map(picture => {
+    (picture, frees(picture).map(freed => [freed].list()) + requests(workload, picture))
+  })
+
+  // The heaps from which a failure can be forced in as many moves as there have been rounds.
+  var lost = Set<Text>(), rounds = 0
+  loop {
+    forced = moves.filter(((_, options)) => options.any(ends => ends.all(end => lost.has(end))))
+    if forced.size == lost.size { break }
+    lost = Set.of(forced.map(((picture, _)) => picture))
+    rounds += 1
+    if lost.has(empty) { return Answer { pictures: Set(), failing_moves: rounds } }
+  }
+
+  var waiting: List<Text> = [empty], pictures = Set.of([empty])
+  while waiting.pop() is some(picture) {
+    lowest =
+      requests(workload, picture).filter_map(ends => ends.first_where(end => not lost.has(end)))
+    waiting.append((frees(picture) + lowest).filter(next => pictures.add(next)))
+  }
+
+  Answer { pictures, failing_moves: none }
+}
+
 // Every layout of the sizes within the ceiling.
 pub fn all_heaps(workload: Workload, region: Int) -> Set<Text> {
   var pictures: List<Text> = [".".repeat(region)], done = 0
