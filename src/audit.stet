@@ -2,7 +2,9 @@
 // imports is part of the search.
 import ./closure
 import ./heap { Heap }
-import ./problem { Problem, Region, move_text }
+import ./ideal_closure
+import ./plan
+import ./problem { Question, Region, move_text }
 import ./reader { Malformed, Reader }
 import ./report { Report }
 import ./state_set { StateSet }
@@ -12,17 +14,20 @@ pub data Rejected { message: Text }
 pub fn audit(path: Path?) -> Report {
   {
     var source = Reader.open(path)
-    var report = Report.new(source.read_problem())
+    var report = Report.new(source.read_question())
     loop {
-      finding = source.read_finding(report.problem)
+      finding = source.read_finding(report.question)
       report.add(finding) catch rejection {
         reason: Text = match rejection {
           :repeated => "it appears twice"
           :no_replay(flaw) => "move {flaw.move_number} {flaw.reason.message}"
+          :flawed_plan(flaw) => explain_plan(flaw, finding.region)
+          :needs_plan => "the ideal allocator needs a plan, and not a sequence"
+          :needs_sequence => "{report.question.allocator.word} needs a sequence, and not a plan"
           :not_closed => {
             :safe(set) = finding.evidence else panic("only a set can fail to be closed")
             states = source.states_as_listed(set, finding.region)
-            first_flaw(report.problem, finding.region, set, states)
+            first_flaw(report.question, finding.region, set, states)
           }
         }
 
@@ -36,10 +41,30 @@ pub fn audit(path: Path?) -> Report {
   }
 }
 
-// The bulk checker doesn't say what's wrong with a set, so this asks the plain one. `states` are
-// those of the set, unless its file has changed since.
-fn first_flaw(problem: Problem, region: Region, set: StateSet, states: [Heap]) -> Text {
-  closure.check(problem, region, states) catch flaw {
+fn explain_plan(flaw: plan.Flaw, region: Region) -> Text {
+  from = flaw.state.picture(region)
+  match flaw.reason {
+    :has_no_line => "the plan has no line for {from}"
+    :is_first => "the plan begins with {from}, and not with {heap.empty.picture(region)}"
+    :is_repeated => "{from} has two lines"
+    :illegal(move) => "from {from}, {move_text(move)} isn't legal"
+    :finds_no_room(move) => "from {from}, {move_text(move)} finds no room"
+    :is_served(move) => "from {from}, {move_text(move)} finds room"
+    :has_no_later_line(move, next) =>
+      "from {from}, {move_text(move)} can lead to {next.picture(region)}, which has no later line"
+    :differs_in_memory => "the line for {from} doesn't replay in a real region"
+  }
+}
+
+// The bulk checker doesn't say what's wrong with a set, and a set doesn't keep its order, so this
+// asks a plain checker. `states` are those of the set, unless its file has changed since.
+fn first_flaw(question: Question, region: Region, set: StateSet, states: [Heap]) -> Text {
+  {
+    match question.problem() {
+      some(problem) => closure.check(problem, region, states)
+      none => ideal_closure.check(question.workload, region, states)
+    }
+  } catch flaw {
     return match flaw {
       :no_empty_heap => "the empty heap isn't listed"
       :request_fails(from, move) => "from {from.picture(region)}, {move_text(move)} finds no room"

@@ -1,12 +1,13 @@
 import sim
 import tasks
 import ./pictures { heaps_of }
+import ./problem { Workload }
 
-const one_byte = Problem { sizes: [1], ceiling: 1, policy: :first_fit }
+const one_byte = Question { workload: Workload { sizes: [1], ceiling: 1 }, allocator: :first_fit }
 
 // Explains the rejection of the set that was `checked`, whose lines are now `read_again`.
 fn explain(checked: Str, read_again: Str) -> Text {
-  first_flaw(one_byte, 1, StateSet.of(one_byte, 1, heaps_of(checked)), heaps_of(read_again))
+  first_flaw(one_byte, 1, StateSet.of([1], 1, heaps_of(checked)), heaps_of(read_again))
 }
 
 test "a file that's mended while it's being checked is still rejected" {

@@ -93,6 +93,6 @@ test "a size that's above the region fails at once, unless it's above the ceilin
 // Only a faulty search could make such a set, and a certificate couldn't show it.
 test "a set with a block beyond the region is rejected" {
   problem = Problem { sizes: [1], ceiling: 1, policy: :first_fit }
-  expect is_closed(problem, 2, StateSet.of(problem, 2, heaps_of(".. #. .#")))
-  expect not is_closed(problem, 2, StateSet.of(problem, 2, heaps_of("... #.. ..#")))
+  expect is_closed(problem, 2, StateSet.of(problem.sizes, 2, heaps_of(".. #. .#")))
+  expect not is_closed(problem, 2, StateSet.of(problem.sizes, 2, heaps_of("... #.. ..#")))
 }

@@ -4,7 +4,7 @@ import file_details
 import io
 import parallel
 import ./listing { Listing }
-import ./problem { Problem, move_text, sizes_text }
+import ./problem { Question, Workload, action_text, move_text, sizes_text }
 import ./reader { title }
 import ./report { Finding }
 
@@ -12,7 +12,7 @@ import ./report { Finding }
 // to the function that it's given.
 pub fn save_or_print(
   out: Path?,
-  problem: Problem,
+  question: Question,
   fill: fn(fn(Finding) fails io.Error) fails io.Error,
 ) {
   // A Writer is quicker, since one core can write while the others draw. But it refuses a pipe, a
@@ -22,7 +22,7 @@ pub fn save_or_print(
   if out is some(path) and is_file_or_missing(path) {
     file_changes.save_by_writer(path, (edit writer) => {
       has_begun = true
-      writer.add(opening(problem))
+      writer.add(opening(question))
       fill(finding => save_finding(finding, edit writer))
       writer.add(closing)
     }) catch e {
@@ -32,7 +32,7 @@ pub fn save_or_print(
 
   if has_begun { return }
   io.save_or_print(out, add => {
-    add(opening(problem))
+    add(opening(question))
     fill(finding => print_finding(finding, add))
     add(closing)
   })
@@ -43,8 +43,9 @@ fn is_file_or_missing(path: Path) -> Bool {
   found is none or (found is some(details) and details.kind is :file)
 }
 
-fn opening(problem: Problem) -> Text {
-  "{title}\nsizes {sizes_text(problem.sizes)}\nceiling {problem.ceiling}\npolicy {problem.policy.word}\n"
+fn opening(question: Question) -> Text {
+  Workload { sizes, ceiling } = question.workload
+  "{title}\nsizes {sizes_text(sizes)}\nceiling {ceiling}\npolicy {question.allocator.word}\n"
 }
 
 const closing = "\nend\n"
@@ -91,6 +92,14 @@ fn text_without_states(finding: Finding) -> Text {
       }
 
       text + "cannot allocate {example.request}\n"
+    }
+    :forced(plan) => {
+      var text = "\nregion {region} unsafe\n"
+      for line in plan.lines {
+        text.add("{line.state.picture(region)} {action_text(line.action)}\n")
+      }
+
+      text
     }
     :undecided(budget) => "\nregion {region} undecided at {budget}\n"
   }

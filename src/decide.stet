@@ -1,9 +1,12 @@
 // Turns the search's result for one region into evidence that the checker can read.
+import ./ideal_search
 import ./layout { Layout }
-import ./problem { Region }
+import ./plan { Line, Plan }
+import ./problem { Region, Workload }
 import ./replay { Counterexample, Step }
 import ./report { Finding }
-import ./search { Searcher }
+import ./search { Budget, Searcher }
+import ./state_set { StateSet }
 
 pub fn decide(edit searcher: Searcher, region: Region) -> Finding {
   Finding {
@@ -21,4 +24,18 @@ fn steps_along(path: [Layout]) -> List<Step> {
     before = if index == 0 { layout.empty } else { path[index - 1] }
     Step { move: layout.move_between(before, path[index]), after: layout.unpack(path[index]) }
   })
+}
+
+pub fn decide_ideally(workload: Workload, region: Region, budget: Budget) -> Finding {
+  Finding {
+    region,
+    evidence: match ideal_search.explore(workload, region, budget) {
+      :closed(layouts) =>
+        :safe(StateSet.of(workload.sizes, region, layouts.map(each => layout.unpack(each))))
+      :forced(lines) => :forced(Plan {
+        lines: lines.map(((from, action)) => Line { state: layout.unpack(from), action }),
+      })
+      :over_budget => :undecided(budget)
+    },
+  }
 }

@@ -5,12 +5,12 @@
 import parallel
 import ./census { Census }
 import ./layout { Layout }
-import ./problem { ByteCount, Move, Region, Workload }
+import ./problem { Action, ByteCount, Region, Workload }
 import ./search { Budget }
 
 pub type Result =
-  | closed(layouts: List<Layout>)        // all that the lowest safe addresses reach
-  | forced(lines: List<(Layout, Move)>)  // each layout comes before those that its move leads to
+  | closed(layouts: List<Layout>)          // all that the lowest safe addresses reach
+  | forced(lines: List<(Layout, Action)>)  // each layout comes before those that its move leads to
   | over_budget
 
 // `depths` has each layout's level, by its number, or 0 if it has none so far. That's the fewest
@@ -23,7 +23,7 @@ pub fn explore(workload: Workload, region: Region, budget: Budget) -> Result {
   census = Census.new(workload, region)
   if census.count > budget { return :over_budget }
   if census.requests(layout.empty).first_where(size => size > region) is some(size) {
-    return :forced([(layout.empty, :allocate(size))])
+    return :forced([(layout.empty, :cannot(size))])
   }
 
   var search = Search { depths: List.filled(census.count, u16(0)), census }
@@ -109,28 +109,28 @@ fn Search.forcing_request(self, from: Layout, depth: Int) -> ByteCount? {
 }
 
 // A free is tried first, since it leads to just one layout and so keeps a plan small.
-fn Search.forcing_move(self, from: Layout, depth: Int) -> (Move, List<Layout>) {
+fn Search.action_from(self, from: Layout, depth: Int) -> (Action, List<Layout>) {
   var reached = List<Layout>()
   layout.each_free(from, next => reached.push(next))
   if reached.first_where(next => @fails_before(next, depth)) is some(freed) {
-    return (layout.move_between(from, freed), [freed])
+    return (:then(layout.move_between(from, freed)), [freed])
   }
 
   size = @forcing_request(from, depth) else panic("some move gave this layout its level")
   reached.clear()
   layout.each_placement(from, size, @census.region, next => reached.push(next))
-  (:allocate(size), reached)
+  (if reached.is_empty() { :cannot(size) } else { :then(:allocate(size)) }, reached)
 }
 
 // Each move leads to lower levels, so the lines go from the empty heap's level down.
-fn Search.plan(self) -> List<(Layout, Move)> {
-  var lines = List<(Layout, Move)>()
+fn Search.plan(self) -> List<(Layout, Action)> {
+  var lines = List<(Layout, Action)>()
   var waiting = List.filled(@depth_of(layout.empty), Set<Layout>())
   waiting.push(Set.of([layout.empty]))
   while waiting.pop() is some(level) {
     for from in level {
-      (move, reached) = @forcing_move(from, waiting.size)
-      lines.push((from, move))
+      (action, reached) = @action_from(from, waiting.size)
+      lines.push((from, action))
       for next in reached { waiting[@depth_of(next)].add(next) }
     }
   }

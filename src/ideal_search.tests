@@ -16,12 +16,12 @@ fn compare_with_model(workload: Workload, region: Region) {
 }
 
 // Checks that play reaches every line, and never goes back.
-fn longest_play(lines: [(Layout, Move)], region: Region) -> Int {
+fn longest_play(lines: [(Layout, Action)], region: Region) -> Int {
   var waiting = Map.of_pairs([(layout.empty, 1)]), longest = 0
-  for (from, move) in lines {
+  for (from, action) in lines {
     moves = waiting.swap_remove(from) else panic("play reaches this line")
     longest = max(longest, moves)
-    for next in game.successors(layout.unpack(from), move, region) {
+    for next in game.successors(layout.unpack(from), action.move(), region) {
       edit later = waiting.get_or_insert(layout.pack(next), 0)
       later = max(later, moves + 1)
     }
@@ -62,5 +62,5 @@ test "the budget, the ceiling and a size can be as large as an Int" {
   huge = Int.max_value()
   compare_with_model(Workload { sizes: [1, 2], ceiling: huge }, 5)
   expect explore(Workload { sizes: [1, huge], ceiling: huge }, 32, huge)
-    == :forced([(layout.empty, :allocate(huge))])
+    == :forced([(layout.empty, :cannot(huge))])
 }

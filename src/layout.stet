@@ -7,7 +7,7 @@ import ./bits { ones }
 import ./halves { is_below }
 import ./heap { Heap, has_room, is_choice, is_gap, is_vacant, rank }
 import ./packing { address_of, has_one_more, is_inside, is_opening, stands_for }
-import ./problem { ByteCount, Move, Policy, Problem, Region, max_region }
+import ./problem { ByteCount, Move, Policy, Problem, Region, Workload, max_region }
 
 part proofs/layout, proofs/requests
 
@@ -30,19 +30,19 @@ pub type Rules {
 pub data Gap { opening: u64, size: Int where 0 <= it <= max_region }
 
 // Says whether a word has room for the region's bytes, and for as many blocks as could be live.
-fn fits_in_word(problem: Problem, region: Region) -> Bool {
-  problem.sizes.all(size => region + min(region, problem.ceiling) / size <= 64)
+fn fits_in_word(sizes: [ByteCount], ceiling: ByteCount, region: Region) -> Bool {
+  sizes.all(size => region + min(region, ceiling) / size <= 64)
 }
 
 // Every smaller region fits too.
-pub fn largest_region(problem: Problem) -> Region {
+pub fn largest_region(workload: Workload) -> Region {
   var region: Region = max_region
-  while not fits_in_word(problem, region) { region -= 1 }
+  while not fits_in_word(workload.sizes, workload.ceiling, region) { region -= 1 }
   region
 }
 
 pub fn Rules.new(problem: Problem, region: Region) -> Rules {
-  require fits_in_word(problem, region)
+  require fits_in_word(problem.sizes, problem.ceiling, region)
   claim result.are_for(problem) and result.region == region
 
   var sizes = problem.sizes.sorted()

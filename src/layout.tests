@@ -8,10 +8,10 @@ test "a block takes one bit more than its size" {
 }
 
 test "a region fits if its bytes and its blocks come to at most 64" {
-  ones = Problem { sizes: [1, 8], ceiling: 20, policy: :first_fit }
+  ones = Workload { sizes: [1, 8], ceiling: 20 }
   expect largest_region(ones) == 44
-  expect largest_region(Problem { ..ones, ceiling: 999 }) == 32
-  expect largest_region(Problem { ..ones, sizes: [20] }) == 63
+  expect largest_region(Workload { ..ones, ceiling: 999 }) == 32
+  expect largest_region(Workload { ..ones, sizes: [20] }) == 63
 }
 
 fn successors(rules: Rules, layout: Layout) -> List<Layout> {
@@ -50,7 +50,7 @@ test "a random walk agrees with the checker's rules" (
 ) {
   problem = Problem { sizes: sizes[..].map(size => ByteCount(size)), ceiling, policy }
   var rng = random.new(seed), layout = empty
-  region = min(1 + rng.below(63), largest_region(problem))
+  region = min(1 + rng.below(63), largest_region(problem.workload()))
   for _ in 0..60 {
     found = compare_moves(problem, region, layout)
     if found.is_empty() { break }

@@ -6,9 +6,9 @@ import cli
 import io
 import ./audit { Rejected, audit }
 import ./certificate
-import ./decide { decide }
+import ./decide { decide, decide_ideally }
 import ./layout
-import ./problem { ByteCount, Policy, Problem, Region }
+import ./problem { Allocator, ByteCount, Question, Region, Workload }
 import ./report { Finding, Report }
 import ./search { Budget, Searcher }
 
@@ -18,13 +18,15 @@ type Command =
   | check(file: cli.FileOrDash)  // verify a certificate, or with - the one on standard input
 
 data SearchOptions {
-  sizes: Sizes,                 // the block sizes in bytes, such as 1,2,4
-  ceiling: ByteCount,           // the most bytes that may be live at once
-  policy: Policy = :first_fit,  // where a block is placed
-  from: Region = 1,             // the first region size
-  to: Region?,                  // the last, or else it stops at the first that isn't unsafe
-  budget: Budget = 20_000_000,  // the most states to hold for one region
-  out: cli.File?,               // save the certificate here, in place of printing it
+  sizes: Sizes,        // the block sizes in bytes, such as 1,2,4
+  ceiling: ByteCount,  // the most bytes that may be live at once
+  // where a block is placed; ideal may use any address, and needs the least that any policy could
+  policy: Allocator = :first_fit,
+  from: Region = 1,  // the first region size
+  to: Region?,       // the last, or else it stops at the first that isn't unsafe
+  // the most states to hold for one region; under ideal, every heap that fits in it counts
+  budget: Budget = 20_000_000,
+  out: cli.File?,  // save the certificate here, in place of printing it
 } where from <= (to else from), "--from is above --to"
 
 Command is cli.Cli
@@ -64,8 +66,9 @@ fn run_search(options: SearchOptions, out: Path?) -> u8 {
   claim before certificate.save_finding(written, _) { Report.add(_, written) returned _ }
   claim before certificate.print_finding(written, _) { Report.add(_, written) returned _ }
 
-  question = Problem { sizes: options.sizes.list, ceiling: options.ceiling, policy: options.policy }
-  largest = layout.largest_region(question)
+  workload = Workload { sizes: options.sizes.list, ceiling: options.ceiling }
+  question = Question { workload, allocator: options.policy }
+  largest = layout.largest_region(workload)
   too_wide =
     "with these sizes and this ceiling, a region over {largest} bytes doesn't fit in a word"
   if (options.to else options.from) > largest { return complain(:unusable, too_wide) }
@@ -90,12 +93,17 @@ fn sweep(
   largest: Region,
   write: fn(Finding) fails io.Error,
 ) -> Bool {
-  var searcher = Searcher.new(report.problem, options.budget)
+  var searcher = report.question.problem().map(problem => Searcher.new(problem, options.budget))
   for region in options.from..=(options.to else largest) {
-    finding = decide(edit searcher, region)
+    finding = if edit searcher is some(under_policy) {
+      decide(edit under_policy, region)
+    } else {
+      decide_ideally(report.question.workload, region, options.budget)
+    }
+
     report.add(finding) catch _ { panic("the checker rejected the search's own evidence") }
     write(finding)
-    if options.to is none and finding.evidence is not :unsafe(_) { return false }
+    if options.to is none and report.verdicts.get(region) is not some(:unsafe(_)) { return false }
   }
 
   options.to is none

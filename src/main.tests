@@ -231,18 +231,215 @@ test "a certificate that can't be read isn't called rejected" with scenarios {
 }
 
 test "the checked verdict is the model's" (case: SmallCase) with scenarios {
-  answer = model.solve(case.problem(), case.region)
+  allocator =
+    Allocator.all.first_where(named => named.policy == case.policy) else panic("it has a name")
+  expect_verdict(case, allocator, model.solve(case.problem(), case.region))
+}
+
+fn expect_verdict(case: SmallCase, allocator: Allocator, answer: model.Answer) {
   verdict = if answer.failing_moves is some(count) {
     "unsafe, failing at move {count}"
   } else {
     "safe, with {answer.pictures.size.with_noun("state", "states")} listed"
   }
 
-  question = "--sizes {case.sizes[0]},{case.sizes[1]},{case.sizes[2]} --ceiling {case.ceiling} --policy {case.policy.word}"
+  question = "--sizes {case.sizes[0]},{case.sizes[1]},{case.sizes[2]} --ceiling {case.ceiling} --policy {allocator.word}"
   with_tool(() => {
     searched = run_command("search {question} --from {case.region} --to {case.region}")
     checked = run_command("check -", input: searched.stdout)
     expect searched.exit_code == 0 and checked.exit_code == 0
     expect checked.stdout.lines()[1] == "region {case.region}: {verdict}"
   })
+}
+
+test "the ideal allocator's certificate checks, with the search's summary" with scenarios {
+  summary = """
+    sizes 2,3, ceiling 7, ideal
+    region 1: unsafe, failing at move 1
+    region 2: unsafe, failing at move 1
+    region 3: unsafe, failing at move 2
+    region 4: unsafe, failing at move 2
+    region 5: unsafe, failing at move 2
+    region 6: unsafe, failing at move 3
+    region 7: unsafe, failing at move 5
+    region 8: safe, with 35 states listed
+    smallest safe region: 8
+
+    """
+
+  with_tool(() => {
+    expect run_command("search --sizes 2,3 --ceiling 7 --policy ideal -o saved")
+      == CommandResult { stderr: summary }
+    expect run_command("check saved") == CommandResult { stdout: summary }
+  })
+}
+
+test "a search prints a plan for an unsafe region, and the states of a safe one" with scenarios {
+  with_tool(() => {
+    expect run_command("search --sizes 1,2 --ceiling 3 --policy ideal --from 2 --to 2").stdout
+      == """
+        safeheap certificate 1
+        sizes 1,2
+        ceiling 3
+        policy ideal
+
+        region 2 unsafe
+        .. then allocate 1
+        #. cannot allocate 2
+        .# cannot allocate 2
+
+        end
+
+        """
+
+    // A second block of 2 at address 2 could be left there alone, with no room for a 3.
+    expect run_command("search --sizes 2,3 --ceiling 5 --policy ideal --from 5").stdout
+      .ends_with("safe\n.....\n#=...\n#==..\n..#==\n...#=\n#=#==\n#=.#=\n#==#=\n\nend\n")
+  })
+}
+
+test "under ideal, the budget has to cover every heap that fits" with scenarios {
+  summary = """
+    sizes 2,3, ceiling 12, ideal
+    region 14: unsafe, failing at move 9
+    region 15: safe, with 1,010 states listed
+    region 16: undecided, at the budget of 5,219 states
+    smallest safe region: not established
+
+    """
+
+  question = "--sizes 2,3 --ceiling 12 --policy ideal"
+  with_tool(() => {
+    expect run_command("search {question} --from 14 --to 16 --budget 5219 -o saved")
+      == CommandResult { exit_code: 3, stderr: summary }
+    expect run_command("check saved") == CommandResult { exit_code: 3, stdout: summary }
+
+    // The very first request fails here, but `..` and `#=` both fit.
+    expect run_command("search {question} --from 2 --to 2 --budget 1").exit_code == 3
+    expect run_command("search {question} --from 2 --to 2 --budget 2").exit_code == 0
+  })
+}
+
+// Its plan for region 4 is longer than it need be.
+const ideal_certificate = """
+  safeheap certificate 1
+  sizes 2,3
+  ceiling 5
+  policy ideal
+
+  region 1 unsafe
+  . cannot allocate 2
+
+  region 2 unsafe
+  .. then allocate 2
+  #= cannot allocate 3
+
+  region 3 unsafe
+  ... then allocate 3
+  #== cannot allocate 2
+
+  region 4 unsafe
+  .... then allocate 2
+  #=.. then allocate 2
+  #=#= then free at 0
+  ..#= cannot allocate 3
+  .#=. cannot allocate 2
+
+  region 5 safe
+  .....
+  ...#=
+  ..#==
+  #==#=
+  #=.#=
+  #=#==
+  #==..
+  #=...
+
+  end
+
+  """
+
+test "someone else's plans and set are accepted" with scenarios {
+  summary = """
+    sizes 2,3, ceiling 5, ideal
+    region 1: unsafe, failing at move 1
+    region 2: unsafe, failing at move 2
+    region 3: unsafe, failing at move 2
+    region 4: unsafe, failing at move 4
+    region 5: safe, with 8 states listed
+    smallest safe region: 5
+
+    """
+
+  with_tool(() => {
+    expect run_command("check -", input: ideal_certificate) == CommandResult { stdout: summary }
+  })
+}
+
+test "a forged plan or set is rejected, with the region and the heap at fault" with scenarios {
+  (genuine, forged, reason) = each(
+    (
+      "#=.. then allocate 2\n#=#= then free at 0\n..#= cannot allocate 3\n.#=. cannot allocate 2\n",
+      "#=.. cannot allocate 3\n..#= cannot allocate 3\n",
+      "region 4: from ...., allocate 2 can lead to .#=., which has no later line",
+    ),
+    ("\n. cannot allocate 2", "", "region 1: the plan has no line for ."),
+    ("\n.... then allocate 2", "", "region 4: the plan begins with #=.., and not with ...."),
+    ("\nregion 3", "#= then free at 0\nregion 3", "region 2: #= has two lines"),
+    ("ceiling 5", "ceiling 4", "region 2: from #=, allocate 3 isn't legal"),
+    ("free at 0", "free at 1", "region 4: from #=#=, free at 1 isn't legal"),
+    ("..#= cannot", "..#= then", "region 4: from ..#=, allocate 3 finds no room"),
+    ("#=.. then", "#=.. cannot", "region 4: from #=.., allocate 2 finds room"),
+    ("#=#= then", "#=#= cannot", "line 20: expected a line of the plan for region 4"),
+    ("\n. cannot", "\n.. cannot", "line 7: expected a line of the plan for region 1"),
+    ("#=.#=\n", "", "region 5: from ...#=, allocate 2 leads to a heap that isn't listed"),
+    ("\nend", ".#=..\n.#=#=\nend", "region 5: from .#=.., allocate 3 finds no room"),
+    (".....\n", "", "region 5: the empty heap isn't listed"),
+    ("policy ideal", "policy best-fit", "region 1: best-fit needs a sequence, and not a plan"),
+    ("\n. cannot", "\ncannot", "region 1: the ideal allocator needs a plan, and not a sequence"),
+    (
+      ".. then allocate 2\n#= cannot",
+      "#= allocate 2\ncannot",
+      "region 2: the ideal allocator needs a plan, and not a sequence",
+    ),
+  )
+
+  with_tool(() => {
+    expect run_command("check -", input: ideal_certificate.replace(genuine, forged))
+      == CommandResult { exit_code: 1, stderr: "safeheap: rejected: {reason}\n" }
+  })
+}
+
+test "a plan that goes round for ever is rejected" with scenarios {
+  input = "safeheap certificate 1\nsizes 1\nceiling 1\npolicy ideal\n\nregion 1 unsafe\n. then allocate 1\n# then free at 0\n\nend\n"
+  reason = "region 1: from #, free at 0 can lead to ., which has no later line"
+  with_tool(() => {
+    expect run_command("check -", input: input)
+      == CommandResult { exit_code: 1, stderr: "safeheap: rejected: {reason}\n" }
+  })
+}
+
+test "a plan may have a line that's over the ceiling, which play can't reach" with scenarios {
+  with_tool(() => {
+    searched = run_command("search --sizes 1,2 --ceiling 5 --policy ideal --from 6 --to 6")
+    var lines = searched.stdout.lines().map(line => "{line}")
+    full = lines.first_where(line => line.count(".") == 1) else panic("some heap is at the ceiling")
+    picture = full[..6]
+    lines.insert(7, "{picture.replace(".", "#")} then free at {picture.find_or_end('.')}")
+    expect run_command("check -", input: lines.join("\n"))
+      == CommandResult { stdout: searched.stderr }
+  })
+}
+
+test "under ideal too, a certificate that's cut short anywhere is rejected" with scenarios {
+  with_tool(() => {
+    for size in 0..ideal_certificate.trim().size {
+      checked = run_command("check -", input: ideal_certificate.bytes[..size])
+      expect checked.exit_code == 1 and checked.stdout == ""
+    }
+  })
+}
+
+test "the checked verdict for the ideal allocator is the model's" (case: SmallCase) with scenarios {
+  expect_verdict(case, :ideal, model.solve_ideally(case.workload(), case.region))
 }

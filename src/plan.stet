@@ -3,9 +3,7 @@
 import ./game { can_lead, is_legal, successors }
 import ./heap { Heap, has_room }
 import ./memory { Memory }
-import ./problem { ByteCount, Move, Region, Workload }
-
-pub type Action = then(Move) | cannot(size: ByteCount)
+import ./problem { Action, ByteCount, Move, Region, Workload }
 
 pub data Line { state: Heap, action: Action }
 
@@ -15,7 +13,7 @@ pub data Plan { lines: List<Line> }
 pub data Flaw { state: Heap, reason: Reason }
 
 pub type Reason =
-  | is_not_first
+  | has_no_line
   | is_first
   | is_repeated
   | illegal(Move)
@@ -24,26 +22,14 @@ pub type Reason =
   | has_no_later_line(Move, next: Heap)
   | differs_in_memory
 
-pub fn Action.move(self) -> Move {
-  match self {
-    :then(move) => move
-    :cannot(size) => :allocate(size)
-  }
-}
-
 // Returns how many moves the longest play has, counting the request that fails.
 pub fn check(workload: Workload, region: Region, plan: Plan) -> Int {
   claim succeeds == plan.is_genuine(workload, region)
 
-  // Every play stays within the ceiling and ends in a failure, and the longest has this many moves.
-  claim if succeeds {
-    plan.wins(workload, region, heap.empty, result)
-      and not plan.wins(workload, region, heap.empty, result - 1)
-  }
-
+  claim if succeeds { plan.wins_in(workload, region, result) }
   claim if succeeds { not game.is_safe(workload, region) }
 
-  first = plan.lines.first() else fail Flaw { state: heap.empty, reason: :is_not_first }
+  first = plan.lines.first() else fail Flaw { state: heap.empty, reason: :has_no_line }
   if first.state != heap.empty { fail Flaw { state: first.state, reason: :is_first } }
   numbers = number_lines(plan.lines)
 
@@ -155,6 +141,11 @@ spec fn goes_on(lines: [Line], at: Int, region: Region) -> Bool {
       any later in at + 1..lines.size { lines[later].state == next }
     }
   }
+}
+
+// Every play stays within the ceiling and ends in a failure, and the longest has this many moves.
+pub spec fn Plan.wins_in(self, workload: Workload, region: Region, moves: Int) -> Bool {
+  @wins(workload, region, heap.empty, moves) and not @wins(workload, region, heap.empty, moves - 1)
 }
 
 // Wherever blocks are put, following the plan from this heap makes only legal moves, stays within

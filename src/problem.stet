@@ -8,10 +8,18 @@ pub type ByteCount = Int where it >= 1
 
 // A gap is a run of free bytes that can't be extended. A policy chooses among the gaps that are
 // large enough, and the block goes at the start of that gap. The lowest address wins a tie.
-pub table Policy | word: Str {
-  first_fit      | "first-fit"  // the lowest gap
-  best_fit       | "best-fit"   // the smallest gap
-  worst_fit      | "worst-fit"  // the largest gap
+pub type Policy =
+  | first_fit  // the lowest gap
+  | best_fit   // the smallest gap
+  | worst_fit  // the largest gap
+
+// What `--policy` names. The ideal allocator follows no policy, and may put a block wherever it
+// fits.
+pub table Allocator | word: Str   | policy: Policy? {
+  first_fit         | "first-fit" | :first_fit
+  best_fit          | "best-fit"  | :best_fit
+  worst_fit         | "worst-fit" | :worst_fit
+  ideal             | "ideal"     | none
 }
 
 // A program may ask for any of the sizes, as long as its live bytes stay within the ceiling. It may
@@ -20,6 +28,16 @@ pub data Workload { sizes: List<ByteCount>, ceiling: ByteCount }
 
 // A workload, and the policy that serves it.
 pub data Problem { sizes: List<ByteCount>, ceiling: ByteCount, policy: Policy }
+
+// What a certificate answers.
+pub data Question { workload: Workload, allocator: Allocator }
+
+// Returns none for the ideal allocator.
+pub fn Question.problem(self) -> Problem? {
+  Problem { sizes: @workload.sizes, ceiling: @workload.ceiling, policy: try @allocator.policy }
+}
+
+pub fn Problem.workload(self) -> Workload { Workload { sizes: @sizes, ceiling: @ceiling } }
 
 pub fn sizes_text(sizes: [ByteCount]) -> Text { sizes.map(size => "{size}").join(",") }
 
@@ -37,5 +55,22 @@ pub fn move_text(move: Move) -> Text {
   match move {
     :allocate(size) => "allocate {size}"
     :free(address) => "free at {address}"
+  }
+}
+
+// What a plan says to do from a heap: a move that's served, or a request that fits nowhere.
+pub type Action = then(Move) | cannot(size: ByteCount)
+
+pub fn Action.move(self) -> Move {
+  match self {
+    :then(move) => move
+    :cannot(size) => :allocate(size)
+  }
+}
+
+pub fn action_text(action: Action) -> Text {
+  match action {
+    :then(move) => "then {move_text(move)}"
+    :cannot(size) => "cannot allocate {size}"
   }
 }

@@ -3,7 +3,8 @@ import cores
 import io
 import ./heads { Heads }
 import ./heap { Heap }
-import ./problem { ByteCount, Move, Policy, Problem, Region, parse_sizes }
+import ./plan { Line, Plan }
+import ./problem { Action, Allocator, ByteCount, Move, Question, Region, Workload, parse_sizes }
 import ./replay { Counterexample, Step }
 import ./report { Evidence, Finding }
 import ./state_lines
@@ -51,22 +52,23 @@ fn large_file(path: Path?, least_size: Int) -> io.File? {
   if stat.kind is :file and stat.size >= least_size { io.open(name) } else { none }
 }
 
-pub fn Reader.read_problem(edit self) -> Problem {
+pub fn Reader.read_question(edit self) -> Question {
   if not @skip(title) { fail @malformed("\"{title}\"") }
   sizes = @parse_line(text => parse_sizes(try text.strip_prefix("sizes ")))
     else fail @malformed(`"sizes" and a list, such as 1,2`)
   ceiling = @parse_line(text => positive_after("ceiling ", text))
     else fail @malformed(`"ceiling" and a size`)
-  policy = @parse_line(text => Policy.all.first_where(each => text == "policy {each.word}"))
+  allocator = @parse_line(text => Allocator.all.first_where(each => text == "policy {each.word}"))
     else fail @malformed(`"policy" and its name`)
-  Problem { sizes, ceiling, policy }
+  Question { workload: Workload { sizes, ceiling }, allocator }
 }
 
-pub fn Reader.read_finding(edit self, problem: Problem) -> Finding {
+pub fn Reader.read_finding(edit self, question: Question) -> Finding {
   (region, heading) = @parse_line(text => parse_heading(text))
     else fail @malformed(`"region", its size and a verdict`)
   evidence: Evidence = match heading {
-    :safe => :safe(@read_states(problem, region))
+    :safe => :safe(@read_states(question.workload.sizes, region))
+    :unsafe if @is_at_plan(question.allocator, region) => :forced(@read_plan(region))
     :unsafe => :unsafe(@read_counterexample(region))
     :undecided(budget) => :undecided(budget)
   }
@@ -83,8 +85,8 @@ pub fn Reader.read_end(edit self) -> Bool {
 }
 
 // Lines that are just a picture and LF are read in bulk, and any other by itself.
-fn Reader.read_states(edit self, problem: Problem, region: Region) -> StateSet {
-  numbering = Heads.new(problem.sizes, heads.cut_for(region, @most_states(region)))
+fn Reader.read_states(edit self, sizes: [ByteCount], region: Region) -> StateSet {
+  numbering = Heads.new(sizes, heads.cut_for(region, @most_states(region)))
   @listed = if @file is none { :kept([]) } else { :in_file(@line_start) }
   var pile = Pile.new(), current = Receipted { batch: Batch.new(), receipts: [] }
   while @next_state(region) is some(state) {
@@ -134,7 +136,7 @@ fn Reader.most_states(edit self, region: Region) -> Int {
 // Returns the heap on the current line, or none if the set has ended.
 fn Reader.next_state(self, region: Region) -> Heap? {
   line = try @line
-  if @is_at("region ") or @is_at("end") { return none }
+  if @is_past_evidence() { return none }
   Heap.from_picture(line, region)
     else fail @malformed("a heap of {region.with_noun("byte", "bytes")}")
 }
@@ -209,6 +211,24 @@ fn Reader.read_counterexample(edit self, region: Region) -> Counterexample {
   Counterexample { steps, request }
 }
 
+// A plan and a sequence are told apart by their first lines, so that the wrong kind can be rejected
+// as that. A line that's neither is a mistake in the kind that the allocator calls for.
+fn Reader.is_at_plan(self, allocator: Allocator, region: Region) -> Bool {
+  if @peek(text => parse_plan_line(text, region)) is not none { return true }
+  allocator is :ideal and @peek(text => parse_step(text, region)) is none and not @is_at("cannot ")
+}
+
+fn Reader.read_plan(edit self, region: Region) -> Plan {
+  var lines = List<Line>()
+  while @line is not none and not @is_past_evidence() {
+    line = @parse_line(text => parse_plan_line(text, region))
+      else fail @malformed("a line of the plan for region {region}")
+    lines.push(line)
+  }
+
+  Plan { lines }
+}
+
 fn parse_heading(text: Str) -> (Region, Heading)? {
   (digits, rest) = (try text.strip_prefix("region ")).cut(' ')
   region = try Region.of(try digits.parse_digits(10))
@@ -224,6 +244,16 @@ fn parse_step(text: Str, region: Region) -> Step? {
   Step { move: try parse_move(try rest), after: try Heap.from_picture(picture, region) }
 }
 
+fn parse_plan_line(text: Str, region: Region) -> Line? {
+  (picture, rest) = text.cut(' ')
+  Line { action: try parse_action(try rest), state: try Heap.from_picture(picture, region) }
+}
+
+fn parse_action(text: Str) -> Action? {
+  if positive_after("cannot allocate ", text) is some(size) { return :cannot(size) }
+  :then(try parse_move(try text.strip_prefix("then ")))
+}
+
 fn parse_move(text: Str) -> Move? {
   if positive_after("allocate ", text) is some(size) { return :allocate(size) }
   :free(try number_after("free at ", text))
@@ -237,10 +267,12 @@ fn positive_after(prefix: Str, text: Str) -> ByteCount? {
 
 // Moves past the line only if it parses.
 fn Reader.parse_line<T: Owned>(edit self, parse: fn(Str) -> T?) -> T? {
-  parsed = try parse(try (try @line).utf8())
+  parsed = try @peek(parse)
   @advance()
   parsed
 }
+
+fn Reader.peek<T: Owned>(self, parse: fn(Str) -> T?) -> T? { parse(try (try @line).utf8()) }
 
 fn Reader.skip(edit self, text: Str) -> Bool {
   if not (@line is some(line) and line == text.bytes) { return false }
@@ -249,6 +281,8 @@ fn Reader.skip(edit self, text: Str) -> Bool {
 }
 
 fn Reader.is_at(self, prefix: Str) -> Bool { @line is some(line) and line.starts_with(prefix) }
+
+fn Reader.is_past_evidence(self) -> Bool { @is_at("region ") or @is_at("end") }
 
 fn Reader.advance(edit self) {
   loop {

@@ -4,8 +4,6 @@ import ./pictures { random_heap }
 
 with Fs, Disk, FileInfo, FileControl = FakeDisk.new(), Stdin = FakeStdin.new([])
 
-const problem_of_ones = Problem { sizes: [1], ceiling: 9, policy: :first_fit }
-
 // The states in their order and the number of the line after them, or the number of a bad line.
 type Reading = states(List<Heap>, next_line: Int) | malformed(line_number: Int)
 
@@ -28,7 +26,7 @@ fn read_in_bulk(text: Str, region: Region, is_file: Bool, batch_bytes: Int) -> R
   }
 
   if not is_file { reader.advance() }
-  set = reader.read_states(problem_of_ones, region) catch Malformed { line_number, .. } {
+  set = reader.read_states([1], region) catch Malformed { line_number, .. } {
     return :malformed(line_number)
   }
 

@@ -1,57 +1,92 @@
 // What's been established about a problem. A verdict gets here only by passing the checker, whether
 // its evidence came straight from the search or from a certificate.
 import ./bulk_closure
-import ./closure { is_safe }
-import ./problem { Problem, Region }
+import ./closure
+import ./game
+import ./ideal_closure
+import ./plan { Plan }
+import ./problem { Problem, Question, Region, Workload }
 import ./replay { Counterexample }
 import ./state_set { StateSet }
 
-pub type Evidence = safe(states: StateSet) | unsafe(Counterexample) | undecided(budget: Int)
+// A counterexample shows that a region is unsafe under a policy, and a plan that it's unsafe for
+// the ideal allocator.
+pub type Evidence =
+  | safe(states: StateSet)
+  | unsafe(Counterexample)
+  | forced(Plan)
+  | undecided(budget: Int)
 
 pub data Finding { region: Region, evidence: Evidence }
 
 pub type Verdict = safe(state_count: Int) | unsafe(move_count: Int) | undecided(budget: Int)
 
-pub type Report { pub readonly problem: Problem, pub readonly verdicts: Map<Region, Verdict> }
+pub type Report { pub readonly question: Question, pub readonly verdicts: Map<Region, Verdict> }
   claim every region, verdict in @verdicts {
-    if verdict is :unsafe(_) { not is_safe(@problem, region) }
+    if verdict is :unsafe(_) { not is_safe(@question, region) }
   }
   claim every region, verdict in @verdicts {
-    if verdict is :safe(_) { is_safe(@problem, region) }
+    if verdict is :safe(_) { is_safe(@question, region) }
   }
 
-pub type Rejection = repeated | not_closed | no_replay(replay.Flaw)
+pub type Rejection =
+  | repeated
+  | not_closed
+  | no_replay(replay.Flaw)
+  | flawed_plan(plan.Flaw)
+  | needs_plan
+  | needs_sequence
 
-pub fn Report.new(take problem: Problem) -> Report { Report { problem, verdicts: Map() } }
+pub fn Report.new(take question: Question) -> Report { Report { question, verdicts: Map() } }
 
 pub fn Report.add(edit self, finding: Finding) {
-  claim @problem == old @problem
+  claim @question == old @question
   claim if succeeds {
-    @verdicts.get(finding.region) == verdict_of(finding.evidence)
-  }
-
-  claim if succeeds and finding.evidence is :safe(states) {
-    closure.is_closed(@problem, finding.region, states.list())
+    @verdicts.get(finding.region) is some(verdict) and shows(@question, finding, verdict)
   }
 
   if @verdicts.has(finding.region) { fail Rejection.repeated }
-  match finding.evidence {
-    :safe(states) => if not bulk_closure.is_closed(@problem, finding.region, states) {
-      fail Rejection.not_closed
-    }
-    :unsafe(example) => replay.check(@problem, finding.region, example) catch flaw {
-      fail Rejection.no_replay(flaw)
-    }
-    :undecided(_) => {}
+  verdict = if @question.problem() is some(problem) {
+    verdict_under(problem, finding)
+  } else {
+    ideal_verdict(@question.workload, finding)
   }
 
-  @verdicts[finding.region] = verdict_of(finding.evidence)
+  @verdicts[finding.region] = verdict
 }
 
-fn verdict_of(evidence: Evidence) -> Verdict {
-  match evidence {
-    :safe(states) => :safe(states.listed_count)
-    :unsafe(example) => :unsafe(example.steps.size + 1)
+fn verdict_under(problem: Problem, finding: Finding) -> Verdict {
+  match finding.evidence {
+    :safe(states) => {
+      if not bulk_closure.is_closed(problem, finding.region, states) { fail Rejection.not_closed }
+      :safe(states.listed_count)
+    }
+    :unsafe(example) => {
+      replay.check(problem, finding.region, example) catch flaw { fail Rejection.no_replay(flaw) }
+      :unsafe(example.steps.size + 1)
+    }
+    :forced(_) => fail Rejection.needs_sequence
+    :undecided(budget) => :undecided(budget)
+  }
+}
+
+fn ideal_verdict(workload: Workload, finding: Finding) -> Verdict {
+  match finding.evidence {
+    :safe(states) => {
+      ideal_closure.check(workload, finding.region, states.list()) catch _ {
+        fail Rejection.not_closed
+      }
+
+      :safe(states.listed_count)
+    }
+    :unsafe(_) => fail Rejection.needs_plan
+    :forced(given) => {
+      longest = plan.check(workload, finding.region, given) catch flaw {
+        fail Rejection.flawed_plan(flaw)
+      }
+
+      :unsafe(longest)
+    }
     :undecided(budget) => :undecided(budget)
   }
 }
@@ -61,10 +96,10 @@ fn verdict_of(evidence: Evidence) -> Verdict {
 pub fn Report.smallest_safe(self) -> Region? {
   claim if result is some(smallest) {
     @verdicts.get(smallest) is some(:safe(_))
-      and every region in 1..smallest { not is_safe(@problem, region) }
+      and every region in 1..smallest { not is_safe(@question, region) }
   }
 
-  claim if result is some(smallest) { is_safe(@problem, smallest) }
+  claim if result is some(smallest) { is_safe(@question, smallest) }
 
   claim every candidate: Region {
     if @verdicts.get(candidate) is some(:safe(_))
@@ -89,7 +124,8 @@ pub fn Report.has_undecided(self) -> Bool {
 }
 
 pub fn Report.summary(self) -> Text {
-  var text = "sizes {problem.sizes_text(@problem.sizes)}, ceiling {@problem.ceiling}, {@problem.policy.word}\n"
+  Workload { sizes, ceiling } = @question.workload
+  var text = "sizes {problem.sizes_text(sizes)}, ceiling {ceiling}, {@question.allocator.word}\n"
   for region, verdict in @verdicts {
     text.add(match verdict {
       :safe(count) => "region {region}: safe, with {count.with_noun("state", "states")} listed\n"
@@ -105,4 +141,33 @@ pub fn Report.summary(self) -> Text {
     } else {
       "smallest safe region: not established"
     }
+}
+
+// The rest of this file has the words that the claims use.
+
+pub spec fn is_safe(question: Question, region: Region) -> Bool {
+  match question.problem() {
+    some(problem) => closure.is_safe(problem, region)
+    none => game.is_safe(question.workload, region)
+  }
+}
+
+// The evidence is sound, and this is its verdict.
+pub spec fn shows(question: Question, finding: Finding, verdict: Verdict) -> Bool {
+  (workload, region) = (question.workload, finding.region)
+  match finding.evidence {
+    :safe(states) => verdict == :safe(states.listed_count) and match question.problem() {
+      some(problem) => closure.is_closed(problem, region, states.list())
+      none => ideal_closure.is_closed(workload, region, states.list())
+    }
+    :unsafe(example) => question.problem() is some(problem)
+      and replay.is_genuine(problem, region, example)
+      and verdict is :unsafe(count)
+      and count == example.steps.size + 1
+    :forced(given) => question.problem() is none
+      and given.is_genuine(workload, region)
+      and verdict is :unsafe(count)
+      and given.wins_in(workload, region, count)
+    :undecided(budget) => verdict == :undecided(budget)
+  }
 }

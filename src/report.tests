@@ -1,13 +1,13 @@
 import ./pictures { heaps_of }
 
 fn twos() -> Report {
-  Report.new(Problem { sizes: [2], ceiling: 2, policy: :best_fit })
+  Report.new(Question { workload: Workload { sizes: [2], ceiling: 2 }, allocator: :best_fit })
 }
 
 const too_small = Finding { region: 1, evidence: :unsafe(Counterexample { steps: [], request: 2 }) }
 
 fn just_enough() -> Finding {
-  Finding { region: 2, evidence: :safe(StateSet.of(twos().problem, 2, heaps_of(".. #="))) }
+  Finding { region: 2, evidence: :safe(StateSet.of([2], 2, heaps_of(".. #="))) }
 }
 
 test "a safe region is the smallest once every smaller one has failed" {
@@ -41,7 +41,7 @@ test "wrong evidence gives no verdict" {
   var report = twos()
   expect report.add(Finding {
     region: 1,
-    evidence: :safe(StateSet.of(report.problem, 1, heaps_of("."))),
+    evidence: :safe(StateSet.of([2], 1, heaps_of("."))),
   }) fails :not_closed
 
   expect report.add(Finding { ..too_small, region: 2 }) fails :no_replay(_)

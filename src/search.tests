@@ -125,7 +125,7 @@ test "it gives the plain search's answers up to the largest region, and the high
     policy: each(Policy.all),
   }
 
-  largest = layout.largest_region(problem)
+  largest = layout.largest_region(problem.workload())
   region = largest - each(0, Int(below_largest) % largest)
   highest = widest_cut(Rules.new(problem, region), 2000)
   compare_with_plain(problem, region, highest - each(0, Int(below_highest) % (highest + 1)), 2, 500)

@@ -2,7 +2,7 @@
 import ./bits
 import ./heads { Heads, group_size, max_heads }
 import ./heap { Heap }
-import ./problem { Problem, Region }
+import ./problem { ByteCount, Region }
 
 // Bit n of `members` stands for the head whose number is `group_size * index + n`.
 pub data Group { index: u16, members: u64 }
@@ -47,11 +47,11 @@ pub spec fn StateSet.has(self, state: Heap) -> Bool {
   }
 }
 
-pub fn StateSet.of(problem: Problem, region: Region, states: [Heap]) -> StateSet {
+pub fn StateSet.of(sizes: [ByteCount], region: Region, states: [Heap]) -> StateSet {
   proved require every state in states { state.is_drawable() }
   claim every state: Heap { result.has(state) == states.has(state) }
 
-  numbering = Heads.new(problem.sizes, heads.cut_for(region, states.size))
+  numbering = Heads.new(sizes, heads.cut_for(region, states.size))
   var batch = Batch.new(), pile = Pile {}
   for at, state in states {
     invariant every other: Heap { batch.has(numbering, other) == states[..at].has(other) }
