@@ -79,7 +79,7 @@ pub spec fn is_closed(problem: Problem, region: Region, states: [Heap]) -> Bool 
   }
 }
 
-spec fn is_within(states: [Heap], outcome: Outcome) -> Bool {
+pub spec fn is_within(states: [Heap], outcome: Outcome) -> Bool {
   outcome is :illegal or (outcome is :done(next) and states.has(next))
 }
 

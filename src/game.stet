@@ -15,6 +15,12 @@ pub fn successors(state: Heap, move: Move, region: Region) -> List<Heap> {
 }
 
 fn placements(state: Heap, size: ByteCount, region: Region) -> List<Heap> {
+  claim every next: Heap {
+    result.has(next) == can_lead(state, :allocate(size), region, next)
+  }
+
+  claim result.is_empty() == not has_room(state, size, region)
+
   var found = List<Heap>()
   for start in 0..region {
     if state.fits(start, size, region) { found.push(state.with_block(start, size)) }
@@ -56,4 +62,33 @@ pub spec data Moves { count: Int }
 
 pub spec fn is_safe(workload: Workload, region: Region) -> Bool {
   every moves: Moves { not can_force(workload, region, heap.empty, moves.count) }
+}
+
+pub proof fn keeps_to_ceiling(
+  workload: Workload,
+  region: Region,
+  state: Heap,
+  move: Move,
+  next: Heap,
+) {
+  require is_legal(workload, state, move), can_lead(state, move, region, next)
+  claim if state.live_bytes() <= workload.ceiling { next.live_bytes() <= workload.ceiling }
+
+  match move {
+    :allocate(size) => prove every start in 0..region {
+      if is_vacant(state, start, start + size, region) {
+        state.with_block(start, size).live_bytes() == state.live_bytes() + size
+      }
+    } by {
+      heap.gains_block(state, start, size, region)
+    }
+    :free(address) => prove state.free(address) == :done(next)
+  }
+}
+
+pub proof fn forced_is_unsafe(workload: Workload, region: Region, count: Int) {
+  require can_force(workload, region, heap.empty, count)
+  claim not is_safe(workload, region)
+
+  prove can_force(workload, region, heap.empty, Moves { count }.count)
 }

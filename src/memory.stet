@@ -21,11 +21,16 @@ pub fn Memory.of(state: Heap, region: Region, ceiling: ByteCount) -> Memory {
 
   var bytes = List<u8>(), tag = vacant
   for address in 0..region {
+    invariant bytes.size == address and tag == (bytes.last() else vacant)
+    invariant if state.is_within(region) { has_tags(bytes, state) }
+
+    proof if state.is_within(region) { heap.has_no_stray_bytes(state, region) }
     if state.is_start(address) { tag = u8(address + 1) }
     if not state.is_used(address) { tag = vacant }
     bytes.push(tag)
   }
 
+  proof if state.is_within(region) { heap.has_no_stray_bytes(state, region) }
   Memory { bytes, ceiling }
 }
 
@@ -96,13 +101,17 @@ pub spec fn Memory.mirrors(self, state: Heap, region: Region, ceiling: ByteCount
   @bytes.size == region
     and @ceiling == ceiling
     and (every address in region..64 { not state.is_used(address) and not state.is_start(address) })
-    and (every address, tag in @bytes {
-      state.is_used(address) == (tag != vacant)
-        and state.is_start(address) == (tag == address + 1)
-        and tag <= address + 1
-    })
-    and every address, tag in @bytes {
-      tag == vacant or every earlier in tag - 1..address { @bytes[earlier] == tag }
+    and has_tags(@bytes, state)
+}
+
+spec fn has_tags(bytes: [u8], state: Heap) -> Bool {
+  (every address, tag in bytes {
+    state.is_used(address) == (tag != vacant)
+      and state.is_start(address) == (tag == address + 1)
+      and tag <= address + 1
+  })
+    and every address, tag in bytes {
+      tag == vacant or every earlier in tag - 1..address { bytes[earlier] == tag }
     }
 }
 

@@ -5,6 +5,8 @@ import ./heap { Heap, has_room }
 import ./memory { Memory }
 import ./problem { Action, ByteCount, Move, Region, Workload }
 
+part proofs/plan
+
 pub data Line { state: Heap, action: Action }
 
 pub data Plan { lines: List<Line> }
@@ -37,25 +39,71 @@ pub fn check(workload: Workload, region: Region, plan: Plan) -> Int {
   sizes = Set.of(workload.sizes)
   var lengths = List.filled(plan.lines.size, 0)
   for at, line in reverse plan.lines {
-    var longest = 0
-    for next in check_move(line, sizes, workload.ceiling, region) {
-      if numbers.get(next) is some(later) and later > at {
-        longest = max(longest, lengths[later])
-      } else {
-        fail Flaw { state: line.state, reason: :has_no_later_line(line.action.move(), next) }
-      }
+    invariant lengths.size == plan.lines.size
+    invariant every done in at..plan.lines.size {
+      plan.lines[done].is_true(workload, region) and goes_on(plan.lines, done, region)
     }
 
-    lengths[at] = longest + 1
+    invariant every done in at..plan.lines.size {
+      plan.lasts(workload, region, plan.lines[done].state, lengths[done])
+    }
+
+    reached = check_move(line, workload, sizes, region)
+    length = 1 + longest_after(at, line, reached, numbers, lengths)
+    proof lasts_one_more(plan, workload, region, numbers, lengths, at, length)
+    lengths[at] = length
+  }
+
+  proof winning_forces(plan, workload, region, lengths[0])
+  prove not game.is_safe(workload, region) by {
+    game.forced_is_unsafe(workload, region, lengths[0])
   }
 
   lengths[0]
 }
 
+// Returns the greatest length among the lines that this one leads to, or 0 if there are none.
+fn longest_after(
+  at: Int,
+  line: Line,
+  reached: [Heap],
+  numbers: Map<Heap, Int>,
+  lengths: [Int],
+) -> Int {
+  claim succeeds == every next in reached { numbers.get(next) is some(later) and later > at }
+  claim if succeeds {
+    result >= 0 and every next in reached {
+      numbers.get(next) is some(later) and lengths.get(later) is some(length) and length <= result
+    }
+  }
+
+  claim if succeeds and result > 0 {
+    any next in reached {
+      numbers.get(next) is some(later) and lengths.get(later) == result
+    }
+  }
+
+  var longest = 0
+  for next in reached {
+    if numbers.get(next) is some(later) and later > at {
+      longest = max(longest, lengths[later])
+    } else {
+      fail Flaw { state: line.state, reason: :has_no_later_line(line.action.move(), next) }
+    }
+  }
+
+  longest
+}
+
 // Returns the position of each heap's line.
 fn number_lines(lines: [Line]) -> Map<Heap, Int> {
+  claim succeeds == has_no_repeats(lines)
+  claim if succeeds { are_numbered(lines, result) }
+
   var numbers = Map<Heap, Int>()
   for at, line in lines {
+    invariant are_numbered(lines[..at], numbers)
+
     if numbers.get_or_insert(line.state, at) != at {
       fail Flaw { state: line.state, reason: :is_repeated }
     }
@@ -65,10 +113,18 @@ fn number_lines(lines: [Line]) -> Map<Heap, Int> {
 }
 
 // Returns the heaps that the line's move can lead to.
-fn check_move(line: Line, sizes: Set<ByteCount>, ceiling: ByteCount, region: Region) -> List<Heap> {
+fn check_move(line: Line, workload: Workload, sizes: Set<ByteCount>, region: Region) -> List<Heap> {
+  proved require every size: ByteCount { sizes.has(size) == workload.sizes.has(size) }
+  claim succeeds == line.is_true(workload, region)
+  claim if succeeds {
+    every next: Heap {
+      result.has(next) == can_lead(line.state, line.action.move(), region, next)
+    }
+  }
+
   (state, move) = (line.state, line.action.move())
   is_allowed = match move {
-    :allocate(size) => sizes.has(size) and size <= ceiling - state.live_bytes()
+    :allocate(size) => sizes.has(size) and size <= workload.ceiling - state.live_bytes()
     :free(address) => state.is_start(address)
   }
 
@@ -79,7 +135,7 @@ fn check_move(line: Line, sizes: Set<ByteCount>, ceiling: ByteCount, region: Reg
     :cannot(_) => if not reached.is_empty() { fail Flaw { state, reason: :is_served(move) } }
   }
 
-  if not (state.is_within(region) and replays(line, ceiling, region)) {
+  if not (state.is_within(region) and replays(line, workload, region)) {
     fail Flaw { state, reason: :differs_in_memory }
   }
 
@@ -87,21 +143,35 @@ fn check_move(line: Line, sizes: Set<ByteCount>, ceiling: ByteCount, region: Reg
 }
 
 // Makes the line's move in a real region, and tries a request at every address.
-fn replays(line: Line, ceiling: ByteCount, region: Region) -> Bool {
-  state = line.state
+fn replays(line: Line, workload: Workload, region: Region) -> Bool {
+  proved require line.is_true(workload, region)
+  claim result
+
+  (state, ceiling) = (line.state, workload.ceiling)
   before = Memory.of(state, region, ceiling)
   match line.action {
-    :cannot(size) => before.is_stuck_on(size)
+    :cannot(size) => {
+      proof memory.mirrors_request(before, state, size, region, ceiling)
+      before.is_stuck_on(size)
+    }
     :then(:free(address)) => {
       var after = copy before
-      state.free(address) is :done(next) and after.release(address) and after.shows(next)
+      :done(next) = state.free(address) else return false
+      if not after.release(address) { return false }
+      proof memory.mirrors_release(before, after, state, next, address, region, ceiling)
+      after.shows(next)
     }
     :then(:allocate(size)) => {
+      proof memory.mirrors_request(before, state, size, region, ceiling)
       for start in 0..region {
         var after = copy before
         is_placed = after.fill(start, size)
         if is_placed != state.fits(start, size, region) { return false }
-        if is_placed and not after.shows(state.with_block(start, size)) { return false }
+        if not is_placed { continue }
+        next = state.with_block(start, size)
+        proof heap.gains_block(state, start, size, region)
+        proof memory.mirrors_fill(before, after, state, next, start, size, region, ceiling)
+        if not after.shows(next) { return false }
       }
 
       true

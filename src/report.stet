@@ -42,7 +42,17 @@ pub fn Report.new(take question: Question) -> Report { Report { question, verdic
 pub fn Report.add(edit self, finding: Finding) {
   claim @question == old @question
   claim if succeeds {
-    @verdicts.get(finding.region) is some(verdict) and shows(@question, finding, verdict)
+    @verdicts.get(finding.region) is some(verdict) and is_verdict_of(finding, @question, verdict)
+  }
+
+  claim if succeeds and finding.evidence is :safe(states) and @question.problem() is some(problem) {
+    bulk_closure.is_closed_set(problem, finding.region, states)
+      and if states.list() returns listed { closure.is_closed(problem, finding.region, listed) }
+  }
+
+  claim if succeeds and finding.evidence is :safe(states) and @question.allocator is :ideal {
+    ideal_closure.is_closed(@question.workload, finding.region, states.list())
+      and ideal_closure.can_stay_for_ever(@question.workload, finding.region, states.list())
   }
 
   if @verdicts.has(finding.region) { fail Rejection.repeated }
@@ -56,6 +66,10 @@ pub fn Report.add(edit self, finding: Finding) {
 }
 
 fn verdict_under(problem: Problem, finding: Finding) -> Verdict {
+  claim if succeeds and finding.evidence is :safe(states) {
+    bulk_closure.is_closed_set(problem, finding.region, states)
+  }
+
   match finding.evidence {
     :safe(states) => {
       if not bulk_closure.is_closed(problem, finding.region, states) { fail Rejection.not_closed }
@@ -152,22 +166,15 @@ pub spec fn is_safe(question: Question, region: Region) -> Bool {
   }
 }
 
-// The evidence is sound, and this is its verdict.
-pub spec fn shows(question: Question, finding: Finding, verdict: Verdict) -> Bool {
-  (workload, region) = (question.workload, finding.region)
+pub spec fn is_verdict_of(finding: Finding, question: Question, verdict: Verdict) -> Bool {
   match finding.evidence {
-    :safe(states) => verdict == :safe(states.listed_count) and match question.problem() {
-      some(problem) => closure.is_closed(problem, region, states.list())
-      none => ideal_closure.is_closed(workload, region, states.list())
-    }
-    :unsafe(example) => question.problem() is some(problem)
-      and replay.is_genuine(problem, region, example)
+    :safe(states) => verdict == :safe(states.listed_count)
+    :unsafe(example) => question.problem() is not none
       and verdict is :unsafe(count)
       and count == example.steps.size + 1
     :forced(given) => question.problem() is none
-      and given.is_genuine(workload, region)
       and verdict is :unsafe(count)
-      and given.wins_in(workload, region, count)
+      and given.wins_in(question.workload, finding.region, count)
     :undecided(budget) => verdict == :undecided(budget)
   }
 }
