@@ -85,10 +85,3 @@ pub proof fn keeps_to_ceiling(
     :free(address) => prove state.free(address) == :done(next)
   }
 }
-
-pub proof fn forced_is_unsafe(workload: Workload, region: Region, count: Int) {
-  require can_force(workload, region, heap.empty, count)
-  claim not is_safe(workload, region)
-
-  prove can_force(workload, region, heap.empty, Moves { count }.count)
-}

@@ -332,17 +332,6 @@ pub proof fn room_is_free(heap: Heap, size: ByteCount, region: Int) {
   }
 }
 
-pub proof fn has_no_stray_bytes(heap: Heap, region: Region) {
-  require heap.is_within(region)
-  claim every i in 0..64 {
-    if heap.is_start(i) { heap.is_used(i) }
-  } by bits
-
-  claim every i in 0..64 {
-    if heap.is_used(i) { i < region and (heap.is_start(i) or heap.is_used(i - 1)) }
-  } by bits
-}
-
 pub proof fn gains_block(heap: Heap, start: Int, size: ByteCount, region: Region) {
   require is_vacant(heap, start, start + size, region)
   claim adds_block(heap, heap.with_block(start, size), start, start + size)

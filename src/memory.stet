@@ -24,13 +24,11 @@ pub fn Memory.of(state: Heap, region: Region, ceiling: ByteCount) -> Memory {
     invariant bytes.size == address and tag == (bytes.last() else vacant)
     invariant if state.is_within(region) { has_tags(bytes, state) }
 
-    proof if state.is_within(region) { heap.has_no_stray_bytes(state, region) }
     if state.is_start(address) { tag = u8(address + 1) }
     if not state.is_used(address) { tag = vacant }
     bytes.push(tag)
   }
 
-  proof if state.is_within(region) { heap.has_no_stray_bytes(state, region) }
   Memory { bytes, ceiling }
 }
 

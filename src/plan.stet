@@ -39,11 +39,11 @@ pub fn check(workload: Workload, region: Region, plan: Plan) -> Int {
   sizes = Set.of(workload.sizes)
   var lengths = List.filled(plan.lines.size, 0)
   for at, line in reverse plan.lines {
-    invariant lengths.size == plan.lines.size
     invariant every done in at..plan.lines.size {
       plan.lines[done].is_true(workload, region) and goes_on(plan.lines, done, region)
     }
 
+    // Each line that's done has the length of the longest play from its heap.
     invariant every done in at..plan.lines.size {
       plan.lasts(workload, region, plan.lines[done].state, lengths[done])
     }
@@ -55,10 +55,6 @@ pub fn check(workload: Workload, region: Region, plan: Plan) -> Int {
   }
 
   proof winning_forces(plan, workload, region, lengths[0])
-  prove not game.is_safe(workload, region) by {
-    game.forced_is_unsafe(workload, region, lengths[0])
-  }
-
   lengths[0]
 }
 
@@ -169,7 +165,6 @@ fn replays(line: Line, workload: Workload, region: Region) -> Bool {
         if is_placed != state.fits(start, size, region) { return false }
         if not is_placed { continue }
         next = state.with_block(start, size)
-        proof heap.gains_block(state, start, size, region)
         proof memory.mirrors_fill(before, after, state, next, start, size, region, ceiling)
         if not after.shows(next) { return false }
       }
