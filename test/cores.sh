@@ -24,6 +24,7 @@ done <<END
 0 --sizes 1,2,4 --ceiling 9 --policy best-fit
 0 --sizes 1,2,4 --ceiling 8 --policy worst-fit
 0 --sizes 2,3,5 --ceiling 15
+0 --sizes 1,2 --ceiling 10 --policy ideal
 3 --sizes 1,2,4 --ceiling 12 --policy best-fit --budget 2000000
 0 --sizes 1,2 --ceiling 14 --budget 3093374
 3 --sizes 1,2 --ceiling 14 --budget 3093373

@@ -31,23 +31,51 @@ moves 1 > served.body
 states '....' > closed.body
 states '####' > leaking.body
 
+certificate() {
+  printf 'safeheap certificate 1\nsizes '
+  paste -s -d , "$1"
+  printf 'ceiling %s\npolicy %s\n' "$2" "$3"
+  cat "$4.body"
+  echo end
+}
+
+expect() {
+  if ! timeout 30 "$PROGRAM" check long.cert 2>&1 | grep -qxF "$2"; then
+    echo "$1 was too slow, or didn't give: $2"
+    exit 1
+  fi
+}
+
 while read -r body expected; do
   for sizes in *.sizes; do
-    {
-      printf 'safeheap certificate 1\nsizes '
-      paste -s -d , "$sizes"
-      printf 'ceiling 3\npolicy first-fit\n'
-      cat "$body.body"
-      echo end
-    } > long.cert
-    if ! timeout 30 "$PROGRAM" check long.cert 2>&1 | grep -qxF "$expected"; then
-      echo "$body.body with $sizes was too slow, or didn't give: $expected"
-      exit 1
-    fi
+    certificate "$sizes" 3 first-fit "$body" > long.cert
+    expect "$body.body with $sizes" "$expected"
   done
 done <<END
 genuine region 3: unsafe, failing at move 1000004
 served safeheap: rejected: region 3: move 1000004 finds room
 closed region 4: safe, with 1,000,001 states listed
 leaking safeheap: rejected: region 4: from ####, free at 0 leads to a heap that isn't listed
+END
+
+# Under ideal, every line of a plan may name the largest size. This one has each heap of 1-byte
+# blocks in a region of 18.
+awk -v size=$n 'BEGIN {
+  print "region 18 unsafe"
+  for (heap = 0; heap < 2 ^ 18; heap++) {
+    picture = ""
+    for (bit = 0; bit < 18; bit++) picture = picture (int(heap / 2 ^ bit) % 2 ? "#" : ".")
+    print picture, "cannot allocate", size
+  }
+}' > plan.body
+
+while read -r body ceiling lists expected; do
+  for sizes in $lists; do
+    certificate "$sizes" "$ceiling" ideal "$body" > long.cert
+    expect "$body.body with $sizes under ideal" "$expected"
+  done
+done <<END
+plan $((2 * n)) *scending.sizes region 18: unsafe, failing at move 1
+closed 3 *.sizes region 4: safe, with 1,000,001 states listed
+leaking 3 *.sizes safeheap: rejected: region 4: from ####, free at 0 leads to a heap that isn't listed
 END
