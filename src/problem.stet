@@ -34,6 +34,13 @@ pub data Question { workload: Workload, allocator: Allocator }
 
 // Returns none for the ideal allocator.
 pub fn Question.problem(self) -> Problem? {
+  claim (result is none) == (@allocator is :ideal)
+  claim if result is some(problem) {
+    problem.sizes == @workload.sizes
+      and problem.ceiling == @workload.ceiling
+      and problem.policy.name == @allocator.name
+  }
+
   Problem { sizes: @workload.sizes, ceiling: @workload.ceiling, policy: try @allocator.policy }
 }
 

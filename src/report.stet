@@ -55,6 +55,12 @@ pub fn Report.add(edit self, finding: Finding) {
       and ideal_closure.can_stay_for_ever(@question.workload, finding.region, states.list())
   }
 
+  claim if finding.evidence is :forced(given) and @question.allocator is :ideal {
+    succeeds
+      == (not (old @verdicts).has(finding.region)
+        and given.is_genuine(@question.workload, finding.region))
+  }
+
   if @verdicts.has(finding.region) { fail Rejection.repeated }
   verdict = if @question.problem() is some(problem) {
     verdict_under(problem, finding)
