@@ -1,9 +1,9 @@
 # Notes
 
 ## Open questions about the spec
-- **May a plan have a line whose heap is over the ceiling, or has a block of another size?** Play
-  can't reach such a line. The checker accepts it if it meets the three conditions on a plan, since
-  "its plan stays within the ceiling" is taken to be about the heaps that play can reach.
+- **What should `check` do with files that answer different questions?** The ticket doesn't say. One
+  summary of them would break rules 1, 2 and 5, so the first file whose question isn't the first
+  file's is rejected, with exit code 1. "Other rules" says which questions count as the same.
 
 ## Rules that must always hold
 1. A size is called safe only when the empty heap is among the listed states, every legal move
@@ -19,6 +19,9 @@
 5. A size is called the smallest safe one only when every smaller size has a counterexample, or
    under `ideal` a plan.
 6. The checker rejects a certificate that's wrong or cut short, whoever wrote it.
+7. With one file, `check` lists the regions in that file's order, names no file in a rejection, and
+   does none of the work of combining files.
+8. When several files are accepted, their order changes no region's line.
 
 ## Other rules
 - A heap that's larger than a safe one isn't assumed to be safe. Each size is decided by itself.
@@ -29,10 +32,15 @@
   fails. Otherwise the region is undecided, even if the search had already come across that state.
   Under `ideal` it has to cover every heap that fits, even if the very first request fails.
 - A plan's lines that play can't reach are checked like the others, and don't count toward its
-  longest play.
+  longest play. Their heaps may be over the ceiling.
 - The same command always writes the same certificate, on any number of cores.
 - A `--from` or `--to` whose layouts wouldn't fit in a word is refused before any search starts.
 - Sizes may repeat and come in any order, and are echoed as they were given.
+- Two files answer the same question if they have the same policy, the same ceiling and the same
+  sizes within that ceiling. Order, repeats and sizes above the ceiling don't matter.
+- A file is checked by itself before its question is compared with the first file's.
+- A file may be named twice, and that counts as several files. Among several, a rejection calls
+  standard input `-`.
 - A state that a certificate lists twice is accepted, and the summary counts it twice.
 - A search whose output pipe is closed, as by `| head`, ends quietly with 141.
 - A search with `-o` that's interrupted leaves the old certificate as it was, and a hidden, partly
