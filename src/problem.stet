@@ -44,6 +44,20 @@ pub fn Question.problem(self) -> Problem? {
   Problem { sizes: @workload.sizes, ceiling: @workload.ceiling, policy: try @allocator.policy }
 }
 
+pub type Difference = policy | ceiling | sizes
+
+// Returns none if evidence for one question is evidence for the other, however their sizes are
+// listed.
+pub fn Question.difference_from(self, other: Question) -> Difference? {
+  if @allocator != other.allocator { return :policy }
+  if @workload.ceiling != other.workload.ceiling { return :ceiling }
+  if @workload.usable_sizes() != other.workload.usable_sizes() { return :sizes }
+  none
+}
+
+// A size above the ceiling can never be asked for.
+fn Workload.usable_sizes(self) -> Set<ByteCount> { Set.of(@sizes.filter(size => size <= @ceiling)) }
+
 pub fn Problem.workload(self) -> Workload { Workload { sizes: @sizes, ceiling: @ceiling } }
 
 pub fn sizes_text(sizes: [ByteCount]) -> Text { sizes.map(size => "{size}").join(",") }

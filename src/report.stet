@@ -111,6 +111,33 @@ fn ideal_verdict(workload: Workload, finding: Finding) -> Verdict {
   }
 }
 
+// Returns the better verdict for each region, in ascending order, under this report's question.
+// Fails with the difference if the other's verdicts are about another question.
+pub fn Report.combined_with(self, other: Report) -> Report {
+  if @question.difference_from(other.question) is some(difference) { fail difference }
+
+  var verdicts = Map<Region, Verdict>()
+  for region in 1..problem.max_region + 1 {
+    if better_of(@verdicts.get(region), other.verdicts.get(region)) is some(verdict) {
+      verdicts[region] = verdict
+    }
+  }
+
+  Report { question: @question, verdicts }
+}
+
+fn better_of(first: Verdict?, second: Verdict?) -> Verdict? {
+  match (first else return second, second else return first) {
+    (:safe(a), :safe(b)) => :safe(min(a, b))
+    (:unsafe(a), :unsafe(b)) => :unsafe(min(a, b))
+    (:undecided(a), :undecided(b)) => :undecided(max(a, b))
+    (_, :undecided(_)) => first
+    (:undecided(_), _) => second
+    (:safe(_), :unsafe(_)) | (:unsafe(_), :safe(_)) =>
+      panic("a region can't be both safe and unsafe")
+  }
+}
+
 // Returns none unless every smaller region is known to be unsafe. A failure in one region says
 // nothing about another, since the policy may choose differently there.
 pub fn Report.smallest_safe(self) -> Region? {
