@@ -1,7 +1,7 @@
 // safeheap search --sizes 1,2 --ceiling 4 -o FILE
-// safeheap check FILE
+// safeheap check FILE...
 //
-// Finds how large a region a placement policy needs and writes a certificate, or checks one.
+// Finds how large a region a placement policy needs and writes a certificate, or checks some.
 import cli
 import io
 import ./audit { Rejected, audit }
@@ -14,8 +14,9 @@ import ./search { Budget, Searcher }
 
 // Finds how much memory a placement policy needs, by exploring every state of a tiny heap.
 type Command =
-  | search(SearchOptions)        // decide each region size, and write a certificate
-  | check(file: cli.FileOrDash)  // verify a certificate, or with - the one on standard input
+  | search(SearchOptions)  // decide each region size, and write a certificate
+  // verify certificates for one problem, and print one summary; one may be - for standard input
+  | check(file: cli.FileOrDash, more: List<cli.FileOrDash>)
 
 data SearchOptions {
   sizes: Sizes,        // the block sizes in bytes, such as 1,2,4
@@ -57,7 +58,7 @@ fn main() -> u8 {
   command = cli.read<Command>("safeheap") catch e { return cli.report(e) }
   match command {
     :search(options) => run_search(options, options.out?.path())
-    :check(file) => run_check(file.path())
+    :check(file, more) => run_check(file, more)
   }
 }
 
@@ -109,8 +110,12 @@ fn sweep(
   options.to is none
 }
 
-fn run_check(path: Path?) -> u8 {
-  report = audit(path) catch e {
+fn run_check(first: cli.FileOrDash, more: [cli.FileOrDash]) -> u8 {
+  if ([first] + more).count(file => file.path() is none) > 1 {
+    return cli.report(cli.invalid("safeheap", "only one file can be -"))
+  }
+
+  report = audit_all(first, more) catch e {
     return match e {
       Rejected(rejected) => complain(:rejected, "rejected: {rejected.message}")
       io.Error(reason) => complain(:unusable, "{reason}")
@@ -122,6 +127,30 @@ fn run_check(path: Path?) -> u8 {
   }
 
   exit_code(report)
+}
+
+// Stops at the first file that's rejected or can't be read.
+fn audit_all(first: cli.FileOrDash, more: [cli.FileOrDash]) -> Report {
+  if more.is_empty() { return audit(first.path()) }
+
+  var report = audit_by_name(first)
+  for file in more {
+    next = audit_by_name(file)
+    report = report.combined_with(next) catch difference {
+      fail Rejected {
+        message: "{file.text()}: it differs from {first.text()} in its {difference.name}",
+      }
+    }
+  }
+
+  report
+}
+
+// Names the file in a rejection.
+fn audit_by_name(file: cli.FileOrDash) -> Report {
+  audit(file.path()) catch Rejected { message } {
+    fail Rejected { message: "{file.text()}: {message}" }
+  }
 }
 
 fn exit_code(report: Report) -> u8 {

@@ -113,7 +113,7 @@ fn ideal_verdict(workload: Workload, finding: Finding) -> Verdict {
 
 // Returns the better verdict for each region, in ascending order, under this report's question.
 // Fails with the difference if the other's verdicts are about another question.
-pub fn Report.combined_with(self, other: Report) -> Report {
+pub fn Report.combined_with(take self, other: Report) -> Report {
   if @question.difference_from(other.question) is some(difference) { fail difference }
 
   var verdicts = Map<Region, Verdict>()
