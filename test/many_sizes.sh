@@ -79,3 +79,11 @@ plan $((2 * n)) *scending.sizes region 18: unsafe, failing at move 1
 closed 3 *.sizes region 4: safe, with 1,000,001 states listed
 leaking 3 *.sizes safeheap: rejected: region 4: from ####, free at 0 leads to a heap that isn't listed
 END
+
+# Two files' lists have to be compared.
+echo 'region 1 undecided at 1' > undecided.body
+certificate ascending.sizes $n first-fit undecided > ascending.cert
+certificate descending.sizes $n first-fit undecided > descending.cert
+code=0
+timeout 30 "$PROGRAM" check ascending.cert descending.cert > /dev/null || code=$?
+test "$code" = 3
