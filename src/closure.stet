@@ -1,7 +1,7 @@
 // Checks the evidence that a region is safe, which is a set of states that no legal move can leave.
 import parallel
 import ./heap { Heap, Outcome }
-import ./problem { Move, Problem, Region }
+import ./problem { Move, Problem, Region, is_same_workload }
 
 pub type Flaw =
   | no_empty_heap
@@ -90,4 +90,11 @@ proof fn stays_inside(problem: Problem, region: Region, states: [Heap], moves: [
   if moves.size > 0 {
     stays_inside(problem, region, states, moves[..moves.size - 1])
   }
+}
+
+pub proof fn plays_alike(a: Problem, b: Problem, region: Region, moves: [Move]) {
+  require a.policy == b.policy, is_same_workload(a.workload(), b.workload())
+  claim play(a, region, moves) == play(b, region, moves)
+
+  if moves.size > 0 { plays_alike(a, b, region, moves[..moves.size - 1]) }
 }

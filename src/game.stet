@@ -1,7 +1,7 @@
 // The checker's rules for the ideal allocator. The program chooses a move, and then the allocator
 // chooses any address at which the block fits.
 import ./heap { Heap, has_room, is_vacant }
-import ./problem { ByteCount, Move, Region, Workload }
+import ./problem { ByteCount, Move, Region, Workload, is_same_workload }
 
 // Returns the heaps that a move can lead to, whether or not a request is legal.
 pub fn successors(state: Heap, move: Move, region: Region) -> List<Heap> {
@@ -83,5 +83,20 @@ pub proof fn keeps_to_ceiling(
       heap.gains_block(state, start, size, region)
     }
     :free(address) => prove state.free(address) == :done(next)
+  }
+}
+
+pub proof fn forces_alike(a: Workload, b: Workload, region: Region, state: Heap, moves: Int) {
+  require is_same_workload(a, b)
+  claim can_force(a, region, state, moves) == can_force(b, region, state, moves)
+  decreases moves
+
+  if moves > 0 {
+    prove every move: Move { is_legal(a, state, move) == is_legal(b, state, move) }
+    prove every next: Heap {
+      can_force(a, region, next, moves - 1) == can_force(b, region, next, moves - 1)
+    } by {
+      forces_alike(a, b, region, next, moves - 1)
+    }
   }
 }

@@ -49,10 +49,22 @@ pub type Difference = policy | ceiling | sizes
 // Returns none if evidence for one question is evidence for the other, however their sizes are
 // listed.
 pub fn Question.difference_from(self, other: Question) -> Difference? {
+  claim (result is none) == is_same_question(self, other)
+
   if @allocator != other.allocator { return :policy }
   if @workload.ceiling != other.workload.ceiling { return :ceiling }
   if @workload.usable_sizes() != other.workload.usable_sizes() { return :sizes }
   none
+}
+
+pub spec fn is_same_question(a: Question, b: Question) -> Bool {
+  a.allocator == b.allocator and is_same_workload(a.workload, b.workload)
+}
+
+pub spec fn is_same_workload(a: Workload, b: Workload) -> Bool {
+  a.ceiling == b.ceiling and every size: ByteCount {
+    if size <= a.ceiling { a.sizes.has(size) == b.sizes.has(size) }
+  }
 }
 
 // A size above the ceiling can never be asked for.

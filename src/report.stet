@@ -3,9 +3,10 @@
 import ./bulk_closure
 import ./closure
 import ./game
+import ./heap
 import ./ideal_closure
 import ./plan { Plan }
-import ./problem { Problem, Question, Region, Workload }
+import ./problem { Problem, Question, Region, Workload, is_same_question }
 import ./replay { Counterexample }
 import ./state_set { StateSet }
 
@@ -114,10 +115,31 @@ fn ideal_verdict(workload: Workload, finding: Finding) -> Verdict {
 // Returns the better verdict for each region, in ascending order, under this report's question.
 // Fails with the difference if the other's verdicts are about another question.
 pub fn Report.combined_with(take self, other: Report) -> Report {
+  claim succeeds == is_same_question(@question, other.question)
+  claim if succeeds {
+    result.question == @question and result.verdicts.keys().is_sorted()
+  }
+
+  claim if succeeds {
+    every region: Region {
+      is_best(result.verdicts.get(region), @verdicts.get(region), other.verdicts.get(region))
+    }
+  }
+
   if @question.difference_from(other.question) is some(difference) { fail difference }
+  prove every region: Region {
+    is_safe(@question, region) == is_safe(other.question, region)
+  } by {
+    equally_safe(@question, other.question, region)
+  }
 
   var verdicts = Map<Region, Verdict>()
   for region in 1..problem.max_region + 1 {
+    invariant verdicts.keys().is_sorted() and every done in verdicts.keys() { done < region }
+    invariant every done in 1..region {
+      is_best(verdicts.get(done), @verdicts.get(done), other.verdicts.get(done))
+    }
+
     if better_of(@verdicts.get(region), other.verdicts.get(region)) is some(verdict) {
       verdicts[region] = verdict
     }
@@ -127,6 +149,11 @@ pub fn Report.combined_with(take self, other: Report) -> Report {
 }
 
 fn better_of(first: Verdict?, second: Verdict?) -> Verdict? {
+  proved require not (first is some(:safe(_)) and second is some(:unsafe(_)))
+  proved require not (first is some(:unsafe(_)) and second is some(:safe(_)))
+  claim never panics
+  claim is_best(result, first, second)
+
   match (first else return second, second else return first) {
     (:safe(a), :safe(b)) => :safe(min(a, b))
     (:unsafe(a), :unsafe(b)) => :unsafe(min(a, b))
@@ -209,5 +236,57 @@ pub spec fn is_verdict_of(finding: Finding, question: Question, verdict: Verdict
       and verdict is :unsafe(count)
       and given.wins_in(question.workload, finding.region, count)
     :undecided(budget) => verdict == :undecided(budget)
+  }
+}
+
+// It's one of the two, and as good as both.
+pub spec fn is_best(chosen: Verdict?, first: Verdict?, second: Verdict?) -> Bool {
+  (chosen == first or chosen == second) and is_as_good(chosen, first) and is_as_good(chosen, second)
+}
+
+spec fn is_as_good(chosen: Verdict?, other: Verdict?) -> Bool {
+  match other {
+    none => true
+    some(:safe(count)) => chosen is some(:safe(fewest)) and fewest <= count
+    some(:unsafe(count)) => chosen is some(:unsafe(fewest)) and fewest <= count
+    some(:undecided(budget)) => chosen is some(:safe(_) | :unsafe(_))
+      or (chosen is some(:undecided(largest)) and largest >= budget)
+  }
+}
+
+// Any order of files can be reached by swapping neighbors. These are the first two.
+pub proof fn first_two_can_swap(a: Report, b: Report) {
+  require is_same_question(a.question, b.question)
+  claim every region: Region {
+    a.combined_with(b).verdicts.get(region) == b.combined_with(a).verdicts.get(region)
+  }
+}
+
+pub proof fn later_two_can_swap(earlier: Report, a: Report, b: Report) {
+  require is_same_question(earlier.question, a.question),
+    is_same_question(earlier.question, b.question)
+  claim every region: Region {
+    earlier.combined_with(a).combined_with(b).verdicts.get(region)
+      == earlier.combined_with(b).combined_with(a).verdicts.get(region)
+  }
+}
+
+proof fn equally_safe(a: Question, b: Question, region: Region) {
+  require is_same_question(a, b)
+  claim is_safe(a, region) == is_safe(b, region)
+
+  if a.problem() is some(first) and b.problem() is some(second) {
+    prove every moves: List<problem.Move> {
+      closure.play(first, region, moves) == closure.play(second, region, moves)
+    } by {
+      closure.plays_alike(first, second, region, moves)
+    }
+  } else {
+    prove every moves: game.Moves {
+      game.can_force(a.workload, region, heap.empty, moves.count)
+        == game.can_force(b.workload, region, heap.empty, moves.count)
+    } by {
+      game.forces_alike(a.workload, b.workload, region, heap.empty, moves.count)
+    }
   }
 }
