@@ -92,7 +92,6 @@ pub proof fn forces_alike(a: Workload, b: Workload, region: Region, state: Heap,
   decreases moves
 
   if moves > 0 {
-    prove every move: Move { is_legal(a, state, move) == is_legal(b, state, move) }
     prove every next: Heap {
       can_force(a, region, next, moves - 1) == can_force(b, region, next, moves - 1)
     } by {
