@@ -43,3 +43,43 @@ None of these breaks the spec, but each could cost or mislead a user.
 4. **Is the default budget too high under `ideal`?** With no other option,
    `search --sizes 1 --ceiling 28 --policy ideal -o x.cert` is silent for 2 minutes, takes 1.2 GB of
    memory, writes 1.3 GB and ends undecided at region 25. Its plan for region 24 has 17 million lines.
+
+## 2027-01-07, of 467e5fd
+**No bug was found.** This review looked where the one above didn't.
+
+### What was tried
+- 61 random searches at a budget of 80 million, under the three policies. The last region that each
+  decided was compared with a plain search written for this review. Every verdict, count of states
+  and length of a failure matched, and so did the budget that's just enough, and one less.
+- Eight regions of 5 to 20 million heaps under `ideal`, against another model. The safe sets were
+  the same, and each plan had the smallest N and no line that play can't reach.
+- Budgets of up to 10 billion, with no panic. A safe set of exactly 2^32 states was counted rightly,
+  and was undecided with a budget of one less.
+- A hunt for slow searches, with up to 25 sizes and the widest regions. At the default budget, the
+  slowest of some thousands under the three policies took 13 seconds. The slowest of 187 under
+  `ideal` took 22, but a single size is slower there, as in question 4 above.
+- What a rejection says, on 122,000 altered certificates, of which 80,000 were rejected. The line,
+  heap, move and reason that it named were true of the file. A file, a pipe and a redirected input
+  gave the same words, with a byte-order mark, empty lines, mixed line endings or no last newline.
+- A save that hits a limit on file size, which kept the old certificate and left nothing behind.
+  Also closed standard streams, folders and devices as `-o`, and malformed numbers and options.
+
+### For the owner to decide
+None of these breaks the spec, but each could cost or mislead a user.
+1. **Should the summary or README.md warn that a larger region can be unsafe?**
+   `search --sizes 4,7,9 --ceiling 22 --policy best-fit` stops at "smallest safe region: 38". With
+   `--from 39 --to 39` it says "unsafe, failing at move 32". The plain search agrees with both. So a
+   user who takes 38 as the memory that's needed, and adds a byte to spare, gets a heap that can
+   fail. NOTES.md says only that a larger heap "isn't assumed to be safe". It happened in 3 of 2,710
+   problems, all under best fit. The others are sizes 4,9,11,12 with ceiling 19 (32 is safe and 33
+   isn't), and sizes 6,13,15 with ceiling 29 (46 and 47).
+2. **Should `check` exit with 0 on the certificate of a search that gave up?**
+   `search --sizes 1,16 --ceiling 25 -o x.cert` reaches the widest region that fits in a word, says
+   "undecided" and exits with 3. `check x.cert` ends in "not established", but exits with 0, since
+   every region in the file is decided. A script that goes by that code takes the problem as solved.
+3. **Should a repeated `--sizes` be refused?** `search --sizes 1 --sizes 2 --ceiling 4` drops the 1
+   and answers 4, where sizes 1,2 need 6. Only the heading, "sizes 2", shows it.
+4. **Should README.md give a range for the memory that a piped certificate takes?** It says about 7
+   bytes for each state, which holds for `--sizes 1,2 --ceiling 15`. But the 19 million states of
+   `--sizes 3,4,5,6,7,8,9,10,11,12,13,14 --ceiling 20 --policy best-fit` take 1.7 GB through a pipe,
+   or over 90 bytes each, and 1.3 GB from a file.
