@@ -123,6 +123,26 @@ test "a wrong command line is refused" with scenarios {
   })
 }
 
+test "an option that's given twice is refused, and nothing is written" with scenarios {
+  (arguments, option) = each(
+    ("--sizes 1 --sizes 2 --ceiling 4", "--sizes"),
+    ("--ceiling 4 --sizes 1,2 --ceiling 4", "--ceiling"),
+    ("--sizes 1,2 --ceiling 3 --policy ideal --policy=first-fit -o a.cert", "--policy"),
+    ("--sizes 1,2 --ceiling 3 --from 1 -o a.cert --from 1", "--from"),
+    ("--sizes 1,2 --ceiling 3 -o a.cert --to=4 --to=5", "--to"),
+    ("--sizes 1,2 --ceiling 3 --budget 9 --budget 99 -o b.cert", "--budget"),
+    ("--sizes 1,2 --ceiling 3 -o a.cert --out b.cert", "--out"),
+    ("--sizes 1,2 --ceiling 3 --out a.cert -oa.cert", "--out"),
+  )
+
+  with_tool(() => {
+    write_file("a.cert", "old")
+    expect run_command("search {arguments}")
+      == CommandResult { exit_code: 2, stderr: "safeheap: {option} was given twice (see --help)\n" }
+    expect read_file("a.cert") == "old" and read_file("b.cert") is none
+  })
+}
+
 test "a certificate that can't be saved gives no verdicts" with scenarios {
   with_tool(() => {
     expect run_command("{small_search} -o missing/saved") == CommandResult {
