@@ -22,6 +22,7 @@
 7. With one file, `check` lists the regions in that file's order, names no file in a rejection, and
    does none of the work of combining files.
 8. When several files are accepted, their order changes no region's line.
+9. No part of a command line is silently overridden by another.
 
 ## Other rules
 - A heap that's larger than a safe one isn't assumed to be safe. Each size is decided by itself.

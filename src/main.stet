@@ -55,7 +55,7 @@ table Exit  | code: u8 {
 }
 
 fn main() -> u8 {
-  command = cli.read<Command>("safeheap") catch e { return cli.report(e) }
+  command = cli.read<Command>("safeheap", reject_repeats: true) catch e { return cli.report(e) }
   match command {
     :search(options) => run_search(options, options.out?.path())
     :check(file, more) => run_check(file, more)

@@ -157,7 +157,8 @@ test "whatever fails, a certificate is saved whole or not at all" with scenarios
 }
 
 test "the checker gives the search's summary and exit code" with scenarios {
-  command = "{small_search} -o saved {each("", "--budget 14", "--from 1 --to 6")}"
+  regions = each("--from 3", "--from 3 --budget 14", "--from 1 --to 6")
+  command = "search --sizes 1,2 --ceiling 3 {regions} -o saved"
   with_tool(() => {
     searched = run_command(command)
     expect run_command("check saved")
