@@ -152,6 +152,22 @@ test "a certificate that can't be saved gives no verdicts" with scenarios {
   })
 }
 
+test "a save that fails leaves each region's line, but not the last line" with scenarios {
+  with_tool(() => {
+    write_file("saved", "old")
+    scenarios.main_host().edit_disk(disk => { disk.free_bytes = small_certificate.size - 1 })
+    expect run_command("{small_search} -o saved") == CommandResult {
+      exit_code: 2,
+      stderr: small_summary.replace(
+        "smallest safe region: not established",
+        `safeheap: the certificate wasn't written: "saved": the disk is full`,
+      ),
+    }
+
+    expect read_file("saved") == "old"
+  })
+}
+
 test "whatever fails, a certificate is saved whole or not at all" with scenarios {
   with_tool(() => check_all_or_nothing("{small_search} -o saved"))
 }
