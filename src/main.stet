@@ -3,6 +3,7 @@
 //
 // Finds how large a region a placement policy needs and writes a certificate, or checks some.
 import cli
+import file_changes
 import io
 import ./audit { Rejected, audit }
 import ./certificate
@@ -36,6 +37,9 @@ SearchOptions is cli.Cli {
   sizes as "--sizes LIST", policy as "--policy", out as "-o --out"
 }
 
+// A certificate that's printed may share a terminal with the summary, which then has to wait.
+fn SearchOptions.shows_progress(self) -> Bool { @out is not none }
+
 data Sizes { list: List<ByteCount> }
 
 Sizes is Shown {
@@ -67,6 +71,11 @@ fn run_search(options: SearchOptions, out: Path?) -> u8 {
   claim before certificate.save_finding(written, _) { Report.add(_, written) returned _ }
   claim before certificate.print_finding(written, _) { Report.add(_, written) returned _ }
 
+  // The summary's last line is only given for a whole certificate.
+  claim before Report.conclusion(_) {
+    file_changes.save_by_writer returned _ or io.save_or_print returned _
+  }
+
   workload = Workload { sizes: options.sizes.list, ceiling: options.ceiling }
   question = Question { workload, allocator: options.policy }
   largest = layout.largest_region(workload)
@@ -86,6 +95,16 @@ fn run_search(options: SearchOptions, out: Path?) -> u8 {
   exit_code(report)
 }
 
+// The heading has been printed, and so has the line of each region that the checker has accepted.
+spec fn has_shown_progress() -> Bool {
+  (any Report.heading(_) returned heading { io.print_error(heading) called })
+    and after Report.add(_, finding) returned _ {
+      any Report.line_for(_, region) returned line {
+        region == finding.region and io.print_error(line) called
+      }
+    }
+}
+
 // Decides each region in turn. Returns true if it had to stop at the largest, and would have gone
 // on.
 fn sweep(
@@ -94,6 +113,15 @@ fn sweep(
   largest: Region,
   write: fn(Finding) fails io.Error,
 ) -> Bool {
+  // A search that's stopped has already shown what it knows.
+  claim before decide(_, _) {
+    if options.shows_progress() { has_shown_progress() }
+  }
+
+  claim before decide_ideally(_, _, _) {
+    if options.shows_progress() { has_shown_progress() }
+  }
+
   var searcher = report.question.problem().map(problem => Searcher.new(problem, options.budget))
   for region in options.from..=(options.to else largest) {
     finding = if edit searcher is some(under_policy) {

@@ -198,23 +198,33 @@ pub fn Report.has_undecided(self) -> Bool {
 }
 
 pub fn Report.summary(self) -> Text {
-  Workload { sizes, ceiling } = @question.workload
-  var text = "sizes {problem.sizes_text(sizes)}, ceiling {ceiling}, {@question.allocator.word}\n"
-  for region, verdict in @verdicts {
-    text.add(match verdict {
-      :safe(count) => "region {region}: safe, with {count.with_noun("state", "states")} listed\n"
-      :unsafe(count) => "region {region}: unsafe, failing at move {count}\n"
-      :undecided(budget) =>
-        "region {region}: undecided, at the budget of {budget.with_noun("state", "states")}\n"
-    })
-  }
+  var text = "{@heading()}\n"
+  for region, _ in @verdicts { text.add("{@line_for(region)}\n") }
+  text + @conclusion()
+}
 
-  text
-    + if @smallest_safe() is some(region) {
-      "smallest safe region: {region}"
-    } else {
-      "smallest safe region: not established"
-    }
+pub fn Report.heading(self) -> Text {
+  Workload { sizes, ceiling } = @question.workload
+  "sizes {problem.sizes_text(sizes)}, ceiling {ceiling}, {@question.allocator.word}"
+}
+
+pub fn Report.line_for(self, region: Region) -> Text {
+  proved require @verdicts.has(region)
+
+  match @verdicts[region] {
+    :safe(count) => "region {region}: safe, with {count.with_noun("state", "states")} listed"
+    :unsafe(count) => "region {region}: unsafe, failing at move {count}"
+    :undecided(budget) =>
+      "region {region}: undecided, at the budget of {budget.with_noun("state", "states")}"
+  }
+}
+
+pub fn Report.conclusion(self) -> Text {
+  if @smallest_safe() is some(region) {
+    "smallest safe region: {region}"
+  } else {
+    "smallest safe region: not established"
+  }
 }
 
 // The rest of this file has the words that the claims use.
