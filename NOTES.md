@@ -23,6 +23,8 @@
    does none of the work of combining files.
 8. When several files are accepted, their order changes no region's line.
 9. No part of a command line is silently overridden by another.
+10. A region's line is never printed before the checker has accepted its evidence.
+11. A search prints "smallest safe region: …" only once its whole certificate is written.
 
 ## Other rules
 - A heap that's larger than a safe one isn't assumed to be safe. Each size is decided by itself.
@@ -43,6 +45,10 @@
 - A file may be named twice, and that counts as several files. Among several, a rejection calls
   standard input `-`.
 - A state that a certificate lists twice is accepted, and the summary counts it twice.
+- With `-o`, a region's line is printed before its evidence is written. If the file can't even be
+  begun, nothing is searched, and there's no heading.
+- Any `-o` gives the summary as the search goes, even `-o /dev/stdout`. So if both streams lead to one
+  place, the summary's lines may come in the middle of the certificate.
 - A search whose output pipe is closed, as by `| head`, ends quietly with 141.
 - A search with `-o` that's interrupted leaves the old certificate as it was, and a hidden, partly
   written file beside it. The next save to that name removes it.

@@ -90,7 +90,7 @@ fn run_search(options: SearchOptions, out: Path?) -> u8 {
     return complain(:unusable, "the certificate wasn't written: {e}")
   }
 
-  io.print_error(report.summary())
+  io.print_error(if options.shows_progress() { report.conclusion() } else { report.summary() })
   if is_cut_off { return complain(:undecided, "undecided: {too_wide}") }
   exit_code(report)
 }
@@ -122,8 +122,11 @@ fn sweep(
     if options.shows_progress() { has_shown_progress() }
   }
 
+  if options.shows_progress() { io.print_error(report.heading()) }
   var searcher = report.question.problem().map(problem => Searcher.new(problem, options.budget))
   for region in options.from..=(options.to else largest) {
+    invariant if options.shows_progress() { has_shown_progress() }
+
     finding = if edit searcher is some(under_policy) {
       decide(edit under_policy, region)
     } else {
@@ -131,6 +134,7 @@ fn sweep(
     }
 
     report.add(finding) catch _ { panic("the checker rejected the search's own evidence") }
+    if options.shows_progress() { io.print_error(report.line_for(region)) }
     write(finding)
     if options.to is none and report.verdicts.get(region) is not some(:unsafe(_)) { return false }
   }
