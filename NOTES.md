@@ -27,7 +27,6 @@
 11. A search prints "smallest safe region: …" only once its whole certificate is written.
 
 ## Other rules
-- A heap that's larger than a safe one isn't assumed to be safe. Each size is decided by itself.
 - A request for a size above the ceiling is never legal, so such a size changes nothing.
 - Regions start at 1 byte, so that's the smallest safe one even if no request is legal.
 - A closed set of exactly the budget is safe.

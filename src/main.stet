@@ -15,7 +15,8 @@ import ./search { Budget, Searcher }
 
 // Finds how much memory a placement policy needs, by exploring every state of a tiny heap.
 type Command =
-  | search(SearchOptions)  // decide each region size, and write a certificate
+  // decide each region size, and write a certificate; a region larger than a safe one can be unsafe
+  | search(SearchOptions)
   // verify certificates for one problem, and print one summary; one may be - for standard input
   | check(file: cli.FileOrDash, more: List<cli.FileOrDash>)
 

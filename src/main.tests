@@ -68,6 +68,26 @@ test "a search stops at the first safe region, unless it's told how far to go" w
   })
 }
 
+test "a region larger than a safe one can be unsafe, as the help says" with scenarios {
+  summary = """
+    sizes 4,7,9, ceiling 22, best-fit
+    region 38: safe, with 24,335 states listed
+    region 39: unsafe, failing at move 32
+    region 40: safe, with 30,544 states listed
+    smallest safe region: not established
+
+    """
+
+  question = "--sizes 4,7,9 --ceiling 22 --policy best-fit"
+  with_tool(() => {
+    expect run_command("search {question} --from 38 --to 40 -o saved")
+      == CommandResult { stderr: summary }
+    expect run_command("check saved") == CommandResult { stdout: summary }
+    help = run_command("search --help").stdout
+    expect help.contains("a region larger than a safe one can be unsafe")
+  })
+}
+
 test "a budget that's one state short leaves the region undecided" with scenarios {
   with_tool(() => {
     expect run_command("{small_search} --budget 15").stdout == small_certificate
