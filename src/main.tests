@@ -111,6 +111,24 @@ test "a search that outgrows the word says so" with scenarios {
   })
 }
 
+test "check exits with 0 if every region is decided, even though the search gave up"
+    with scenarios {
+  summary = """
+    sizes 1,16, ceiling 25, first-fit
+    region 38: unsafe, failing at move 11
+    region 39: unsafe, failing at move 12
+    smallest safe region: not established
+
+    """
+
+  with_tool(() => {
+    searched = run_command("search --sizes 1,16 --ceiling 25 --from 38 -o saved")
+    expect searched.exit_code == 3 and searched.stdout == ""
+    expect searched.stderr.starts_with("{summary}safeheap: undecided: ")
+    expect run_command("check saved") == CommandResult { stdout: summary }
+  })
+}
+
 test "a search can go on to the largest region of all" with scenarios {
   with_tool(() => {
     searched = run_command("search --sizes 8 --ceiling 12 --policy worst-fit --from 60 --to 63")
