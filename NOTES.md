@@ -1,9 +1,7 @@
 # Notes
 
 ## Open questions about the spec
-- **What should `check` do with files that answer different questions?** The ticket doesn't say. One
-  summary of them would break rules 1, 2 and 5, so the first file whose question isn't the first
-  file's is rejected, with exit code 1. "Other rules" says which questions count as the same.
+None.
 
 ## Rules that must always hold
 1. A size is called safe only when the empty heap is among the listed states, every legal move
@@ -37,12 +35,14 @@
   longest play. Their heaps may be over the ceiling.
 - The same command always writes the same certificate, on any number of cores.
 - A `--from` or `--to` whose layouts wouldn't fit in a word is refused before any search starts.
-- Sizes may repeat and come in any order, and are echoed as they were given.
+- Within their one list, sizes may repeat and come in any order, and are echoed as they were given.
+- `--help` prints the help at once, whatever follows it, even another `--help`.
 - Two files answer the same question if they have the same policy, the same ceiling and the same
   sizes within that ceiling. Order, repeats and sizes above the ceiling don't matter.
 - A file is checked by itself before its question is compared with the first file's.
 - A file may be named twice, and that counts as several files. Among several, a rejection calls
   standard input `-`.
+- `check` prints the moves, the count of states and the budget that the certificate gives.
 - A state that a certificate lists twice is accepted, and the summary counts it twice.
 - With `-o`, a region's line is printed before its evidence is written. If the file can't even be
   begun, nothing is searched, and there's no heading.
