@@ -116,17 +116,17 @@ fn sweep(
 ) -> Bool {
   // A search that's stopped has already shown what it knows.
   claim before decide(_, _) {
-    if options.shows_progress() { has_shown_progress() }
+    if options.out is not none { has_shown_progress() }
   }
 
   claim before decide_ideally(_, _, _) {
-    if options.shows_progress() { has_shown_progress() }
+    if options.out is not none { has_shown_progress() }
   }
 
   if options.shows_progress() { io.print_error(report.heading()) }
   var searcher = report.question.problem().map(problem => Searcher.new(problem, options.budget))
   for region in options.from..=(options.to else largest) {
-    invariant if options.shows_progress() { has_shown_progress() }
+    invariant if options.out is not none { has_shown_progress() }
 
     finding = if edit searcher is some(under_policy) {
       decide(edit under_policy, region)
