@@ -145,18 +145,10 @@ test "a plan that goes round for ever is rejected" with scenarios {
 }
 
 test "a certificate that's cut short anywhere is rejected" with scenarios {
+  whole = each(small_certificate, ideal_certificate)
   with_tool(() => {
-    for size in 0..small_certificate.trim().size {
-      checked = run_command("check -", input: small_certificate.bytes[..size])
-      expect checked.exit_code == 1 and checked.stdout == ""
-    }
-  })
-}
-
-test "under ideal too, a certificate that's cut short anywhere is rejected" with scenarios {
-  with_tool(() => {
-    for size in 0..ideal_certificate.trim().size {
-      checked = run_command("check -", input: ideal_certificate.bytes[..size])
+    for size in 0..whole.trim().size {
+      checked = run_command("check -", input: whole.bytes[..size])
       expect checked.exit_code == 1 and checked.stdout == ""
     }
   })

@@ -1,7 +1,7 @@
 // What `check` makes of several certificates.
 import server/scenarios { CommandResult, run_command, write_file }
 import ../main { with_tool }
-import ./samples { small_certificate, small_search, small_summary }
+import ./samples { ideal_certificate, small_certificate, small_search, small_summary }
 
 fn certificate_of(
   regions: [Str],
@@ -37,21 +37,16 @@ test "a second search settles what the first left undecided" with scenarios {
   })
 }
 
+// Returns one region of `ideal_certificate`, with its evidence.
+fn ideal_region(region: Int) -> Text { ideal_certificate.split_text("\n\n").list()[region] }
+
 test "the shorter plan is shown, from a file or from standard input" with scenarios {
   question = "sizes 2,3\nceiling 5\npolicy ideal"
-  high = [
-    "region 5 safe\n.....\n...#=\n..#==\n#==#=\n#=.#=\n#=#==\n#==..\n#=...",
-    "region 4 unsafe\n.... then allocate 2\n#=.. then allocate 2\n#=#= then free at 0\n..#= cannot allocate 3\n.#=. cannot allocate 2",
-    "region 2 unsafe\n.. cannot allocate 3",
-  ]
-
-  low = [
-    "region 1 unsafe\n. cannot allocate 2",
-    "region 2 unsafe\n.. then allocate 2\n#= cannot allocate 3",
-    "region 3 unsafe\n... then allocate 3\n#== cannot allocate 2",
-    "region 4 unsafe\n.... then allocate 3\n#==. cannot allocate 2\n.#== cannot allocate 2",
-  ]
-
+  shorter_2 = "region 2 unsafe\n.. cannot allocate 3"
+  shorter_4 =
+    "region 4 unsafe\n.... then allocate 3\n#==. cannot allocate 2\n.#== cannot allocate 2"
+  high = certificate_of([ideal_region(5), ideal_region(4), shorter_2], question)
+  low = certificate_of([ideal_region(1), ideal_region(2), ideal_region(3), shorter_4], question)
   summary = """
     sizes 2,3, ceiling 5, ideal
     region 1: unsafe, failing at move 1
@@ -64,11 +59,9 @@ test "the shorter plan is shown, from a file or from standard input" with scenar
     """
 
   with_tool(() => {
-    write_file("high.cert", certificate_of(high, question))
-    expect run_command(
-      "check {each("high.cert -", "- high.cert")}",
-      input: certificate_of(low, question),
-    ) == CommandResult { stdout: summary }
+    write_file("high.cert", high)
+    expect run_command("check {each("high.cert -", "- high.cert")}", input: low)
+      == CommandResult { stdout: summary }
   })
 }
 
