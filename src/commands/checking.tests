@@ -20,6 +20,44 @@ test "a certificate can have CR LF, more empty lines and no last newline" with s
   })
 }
 
+test "a set may have stray or repeated states, and a sequence may take a detour" with scenarios {
+  input = """
+    safeheap certificate 1
+    sizes 1
+    ceiling 2
+    policy best-fit
+
+    region 2 safe
+    ##
+    ..
+    .#
+    #=
+    #.
+    ..
+
+    region 1 unsafe
+    # allocate 1
+    . free at 0
+    # allocate 1
+    cannot allocate 1
+
+    end
+    """
+
+  summary = """
+    sizes 1, ceiling 2, best-fit
+    region 2: safe, with 6 states listed
+    region 1: unsafe, failing at move 4
+    smallest safe region: 2
+
+    """
+
+  with_tool(() => {
+    expect run_command("check -", input: input.replace("\n", "\r\n"))
+      == CommandResult { stdout: summary }
+  })
+}
+
 test "someone else's plans and set are accepted" with scenarios {
   summary = """
     sizes 2,3, ceiling 5, ideal
@@ -68,6 +106,7 @@ test "a forged certificate is rejected, with the reason" with scenarios {
     ("ceiling 3", "ceiling 2", "region 3: move 4 isn't legal"),
     (".#. free at 0", "#.. free at 1", "region 3: move 4 finds room"),
     ("free at 0", "free at 1", "region 3: move 3 doesn't give the heap that's shown"),
+    ("first-fit", "ideal", "region 3: the ideal allocator needs a plan, and not a sequence"),
     ("\nend", "region 3 undecided at 1\nend", "region 3: it appears twice"),
     ("certificate 1", "certificate 2", `line 1: expected "safeheap certificate 1"`),
     ("sizes 1,2", "sizes 0", `line 2: expected "sizes" and a list, such as 1,2`),

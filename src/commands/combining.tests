@@ -166,3 +166,16 @@ test "a file that answers another question is rejected" with scenarios {
     }
   })
 }
+
+test "a safe region under a lower ceiling doesn't complete another file's answer" with scenarios {
+  question = "sizes 1,2\nceiling 3\npolicy first-fit"
+  safe = "region 2 safe\n..\n#.\n#=\n.#\n##"
+  with_tool(() => {
+    write_file("a.cert", certificate_of(["region 1 unsafe\ncannot allocate 2"], question))
+    write_file("b.cert", certificate_of([safe], question.replace("ceiling 3", "ceiling 2")))
+    expect run_command("check a.cert b.cert") == CommandResult {
+      exit_code: 1,
+      stderr: "safeheap: rejected: b.cert: it differs from a.cert in its ceiling\n",
+    }
+  })
+}

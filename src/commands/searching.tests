@@ -16,6 +16,51 @@ test "a search stops at the first safe region, unless it's told how far to go" w
   })
 }
 
+test "sizes may repeat, be out of order or be above the ceiling, and are echoed" with scenarios {
+  expected = """
+    safeheap certificate 1
+    sizes 2,1,9,2
+    ceiling 2
+    policy worst-fit
+
+    region 1 unsafe
+    cannot allocate 2
+
+    region 2 safe
+    ..
+    #.
+    #=
+    .#
+    ##
+
+    region 3 safe
+    ...
+    #..
+    #=.
+    .#.
+    ##.
+
+    region 4 safe
+    ....
+    #...
+    #=..
+    .#..
+    ..#.
+    ##..
+    #.#.
+    .##.
+
+    end
+
+    """
+
+  with_tool(() => {
+    searched = run_command("search --sizes 2,1,9,2 --ceiling 2 --policy worst-fit --to 4")
+    expect searched.exit_code == 0 and searched.stdout == expected
+    expect searched.stderr.ends_with("smallest safe region: 2\n")
+  })
+}
+
 test "a region larger than a safe one can be unsafe, as the help says" with scenarios {
   summary = """
     sizes 4,7,9, ceiling 22, best-fit
@@ -41,7 +86,8 @@ test "a budget that's one state short leaves the region undecided" with scenario
     expect run_command("{small_search} --budget 15").stdout == small_certificate
     short = run_command("{small_search} --budget 14")
     expect short.exit_code == 3
-    expect short.stdout.ends_with("cannot allocate 2\n\nregion 4 undecided at 14\n\nend\n")
+    (decided, _) = small_certificate.cut_text("region 4")
+    expect short.stdout == "{decided}region 4 undecided at 14\n\nend\n"
     expect short.stderr.contains("region 4: undecided, at the budget of 14 states\n")
   })
 }
@@ -56,6 +102,14 @@ test "a search that outgrows the word says so" with scenarios {
     )
     expect run_command("search --sizes 30 --ceiling 90 {each("--from", "--to")} 63")
       == CommandResult { exit_code: 2, stderr: "safeheap: {too_wide}" }
+  })
+}
+
+test "the widest region depends on how many blocks can be live" with scenarios {
+  with_tool(() => {
+    refused = run_command("search --sizes 1,8 --ceiling 20 --to 45")
+    expect refused.exit_code == 2 and refused.stdout == ""
+    expect refused.stderr.ends_with("a region over 44 bytes doesn't fit in a word\n")
   })
 }
 
@@ -130,6 +184,40 @@ test "a search prints a plan for an unsafe region, and the states of a safe one"
     // A second block of 2 at address 2 could be left there alone, with no room for a 3.
     expect run_command("search --sizes 2,3 --ceiling 5 --policy ideal --from 5").stdout
       .ends_with("safe\n.....\n#=...\n#==..\n..#==\n...#=\n#=#==\n#=.#=\n#==#=\n\nend\n")
+  })
+}
+
+test "under ideal too, sizes may repeat or be out of order" with scenarios {
+  expected = """
+    safeheap certificate 1
+    sizes 3,2,3
+    ceiling 5
+    policy ideal
+
+    region 4 unsafe
+    .... then allocate 2
+    #=.. cannot allocate 3
+    .#=. cannot allocate 2
+    ..#= cannot allocate 3
+
+    region 5 safe
+    .....
+    #=...
+    #==..
+    ..#==
+    ...#=
+    #=#==
+    #=.#=
+    #==#=
+
+    end
+
+    """
+
+  with_tool(() => {
+    searched = run_command("search --sizes 3,2,3 --ceiling 5 --policy ideal --from 4")
+    expect searched.exit_code == 0 and searched.stdout == expected
+    expect searched.stderr.ends_with("smallest safe region: not established\n")
   })
 }
 
