@@ -1,17 +1,11 @@
 import random
 import ./closure
-import ./heads { Heads }
 import ./model { SmallCase }
 import ./pictures { heaps_of, random_heap }
 import ./problem { Move, Policy }
-import ./state_set { Batch, Pile }
 
 // Compares it with the proved checker, and returns their verdict.
 fn compare(problem: Problem, region: Region, cut: Int, states: [Heap]) -> Bool {
-  numbering = Heads.new(problem.sizes, cut)
-  var batch = Batch.new(), pile = Pile.new()
-  for state in states { _ = batch.add(numbering, state) }
-  pile.add(batch)
   expected = {
     closure.check(problem, region, states)
     true
@@ -19,7 +13,7 @@ fn compare(problem: Problem, region: Region, cut: Int, states: [Heap]) -> Bool {
     false
   }
 
-  expect is_closed(problem, region, pile.into_set(numbering)) == expected
+  expect is_closed(problem, region, StateSet.with_cut(problem.sizes, cut, states)) == expected
   expected
 }
 

@@ -1,15 +1,9 @@
 import random
-import ./heads { Heads }
 import ./heap { Heap }
 import ./pictures { heaps_of, random_heap }
-import ./state_set { Batch, Pile }
 
 fn compare_with_sorting(states: [Heap], region: Region, cut: Int, page_size: Int) {
-  numbering = Heads.new([1, 2], cut)
-  var batch = Batch.new(), pile = Pile.new()
-  for state in states { _ = batch.add(numbering, state) }
-  pile.add(batch)
-  set = pile.into_set(numbering)
+  set = StateSet.with_cut([1, 2], cut, states)
   listing = Listing.of(set, region, page_size)
   written = listing.pages.flat_map(page => listing.draw(page))
 

@@ -51,7 +51,14 @@ pub fn StateSet.of(sizes: [ByteCount], region: Region, states: [Heap]) -> StateS
   proved require every state in states { state.is_drawable() }
   claim every state: Heap { result.has(state) == states.has(state) }
 
-  numbering = Heads.new(sizes, heads.cut_for(region, states.size))
+  StateSet.with_cut(sizes, heads.cut_for(region, states.size), states)
+}
+
+pub fn StateSet.with_cut(sizes: [ByteCount], cut: Int, states: [Heap]) -> StateSet {
+  proved require every state in states { state.is_drawable() }
+  claim every state: Heap { result.has(state) == states.has(state) }
+
+  numbering = Heads.new(sizes, cut)
   var batch = Batch.new(), pile = Pile {}
   for at, state in states {
     invariant every other: Heap { batch.has(numbering, other) == states[..at].has(other) }

@@ -50,11 +50,7 @@ test "a set has just the heaps that were added, whatever the cut" (
 test "no heap is lost at the highest cut, or when entries take each other's places" {
   var rng = random.new(1)
   states = List.filled_by(10_000, _ => random_heap(20, edit rng))
-  numbering = Heads.new([1, 2], heads.cut_for(20, Int.max_value()))
-  var batch = Batch.new(), pile = Pile.new()
-  for state in states + states { _ = batch.add(numbering, state) }
-  pile.add(batch)
-  listed = pile.into_set(numbering).list()
+  listed = StateSet.with_cut([1, 2], heads.cut_for(20, Int.max_value()), states + states).list()
   expect Set.of(listed) == Set.of(states) and listed.size == Set.of(states).size
 }
 
