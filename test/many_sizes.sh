@@ -2,6 +2,7 @@
 # Anyone may write a certificate, so the time to check one has to stay in proportion to its length,
 # whichever of its parts are long. Each of these takes about a second, or less.
 set -eu
+. "$(dirname "$0")/helpers.sh"
 
 n=1000000
 repeat() { yes "$2" | head -n "$1"; }
@@ -84,6 +85,4 @@ END
 echo 'region 1 undecided at 1' > undecided.body
 certificate ascending.sizes $n first-fit undecided > ascending.cert
 certificate descending.sizes $n first-fit undecided > descending.cert
-code=0
-timeout 30 "$PROGRAM" check ascending.cert descending.cert > /dev/null || code=$?
-test "$code" = 3
+exits_with 3 timeout 30 "$PROGRAM" check ascending.cert descending.cert > /dev/null

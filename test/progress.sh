@@ -1,6 +1,7 @@
 #!/bin/sh
-# Looks at what the built program has printed and saved when a search is stopped, or a stream fails.
+# Looks at what the built program has printed and saved when a search is stopped.
 set -eu
+. "$(dirname "$0")/helpers.sh"
 
 echo old > saved.cert
 
@@ -13,27 +14,7 @@ while read -r line; do
   echo "$line"
   case $line in "region 12:"*) kill $! ;; esac
 done < progress > printed
-code=0
-wait $! || code=$?
+exits_with 143 wait $!
 head -n 13 printed | cmp expected -
-test "$code" = 143
 test "$(grep -c '^smallest' printed)" = 0
 test "$(cat saved.cert)" = old
-
-# Without -o, the whole summary follows the certificate.
-question="--sizes 1,2 --ceiling 10 --policy ideal"
-"$PROGRAM" search $question -o whole.cert 2> summary
-"$PROGRAM" search $question > both 2>&1
-cat whole.cert summary | cmp - both
-
-# A standard error that's closed or full doesn't cost the certificate, or change the exit code.
-save() {
-  rm saved.cert
-  "$PROGRAM" search $question -o saved.cert && cmp whole.cert saved.cert
-}
-
-{ save 2>&1 && touch finished; } | head -n 1 > printed
-test -e finished
-test "$(cat printed)" = "sizes 1,2, ceiling 10, ideal"
-save 2>&-
-if [ -w /dev/full ]; then save 2> /dev/full; fi

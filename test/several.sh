@@ -1,11 +1,10 @@
 #!/bin/sh
 # Checks several certificates at once with the built program: large ones, and a great many.
 set -eu
+. "$(dirname "$0")/helpers.sh"
 
 question="--sizes 1,2 --ceiling 14"
-code=0
-"$PROGRAM" search $question --budget 3000000 -o low.cert 2> low || code=$?
-test "$code" = 3
+exits_with 3 "$PROGRAM" search $question --budget 3000000 -o low.cert 2> low
 grep -q '^region 22: undecided' low
 mkdir later
 "$PROGRAM" search $question --from 22 -o later/high.cert 2> high
@@ -20,9 +19,7 @@ cmp expected checked
 
 # A region is checked even if an earlier file has decided it.
 sed 2000000d later/high.cert > 'one short.cert'
-code=0
-"$PROGRAM" check later/high.cert 'one short.cert' > checked 2> errors || code=$?
-test "$code" = 1
+exits_with 1 "$PROGRAM" check later/high.cert 'one short.cert' > checked 2> errors
 test ! -s checked
 grep -q "^safeheap: rejected: one short.cert: region 22: .* leads to a heap that isn't listed" errors
 
