@@ -60,8 +60,8 @@ fn explain_plan(flaw: plan.Flaw, region: Region) -> Text {
 // asks a plain checker. `states` are those of the set, unless its file has changed since.
 fn first_flaw(question: Question, region: Region, set: StateSet, states: [Heap]) -> Text {
   {
-    match question.problem() {
-      some(problem) => closure.check(problem, region, states)
+    match question.allocator.policy {
+      some(policy) => closure.check(question.workload, policy, region, states)
       none => ideal_closure.check(question.workload, region, states)
     }
   } catch flaw {

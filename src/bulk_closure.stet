@@ -13,48 +13,54 @@ import ./heads { Heads, group_size, max_cut, max_heads }
 import ./heap { Heap, Outcome }
 import ./holders { Holders, Tail }
 import ./offers { Mask, Offers, first_address }
-import ./problem { ByteCount, Move, Problem, Region }
+import ./problem { ByteCount, Move, Policy, Region, Workload }
 import ./state_set { Group, StateSet, have, is_in_order }
 
 part proofs/bulk_closure
 
 // `sizes` are those that are ever legal, and `moves` has the groups of heads that are in the set.
 type Checker {
-  problem: read Problem,
+  workload: read Workload,
+  policy: Policy,
   region: Region,
   set: read StateSet,
   sizes: List<ByteCount>,
   moves: List<HeadMoves>,
 }
 
-pub fn is_closed(problem: Problem, region: Region, set: StateSet) -> Bool {
+pub fn is_closed(workload: Workload, policy: Policy, region: Region, set: StateSet) -> Bool {
   require set.heads.cut <= region
-  claim if result { is_closed_set(problem, region, set) }
-  claim if result { is_safe(problem, region) }
+  claim if result { is_closed_set(workload, policy, region, set) }
+  claim if result { is_safe(workload, policy, region) }
   claim if result {
     every tail, _ in set.tails { tail.used >> region == 0 }
   }
 
   if not has_empty_heap(set) { return false }
-  var sizes = problem.sizes.filter(size => size <= problem.ceiling).sorted()
+  var sizes = workload.sizes.filter(size => size <= workload.ceiling).sorted()
   sizes.dedup()
   if sizes.any(size => size > region) { return false }
 
-  checker = Checker { problem, region, set, sizes, moves: moves_in(set, problem, sizes) }
+  checker = Checker { workload, policy, region, set, sizes, moves: moves_in(set, policy, sizes) }
   tails = tails_of(set)
   if tails.any(tail => tail.blocks.used >> region != 0) { return false }
   if not checker.all_stay_inside(tails) { return false }
 
   proof checker_is_right(checker, tails)
-  proof closed_is_safe(problem, region, set)
+  proof closed_is_safe(workload, policy, region, set)
   true
 }
 
 // The empty heap is in the set, and no legal move from a state in it fails or leaves it.
-pub spec fn is_closed_set(problem: Problem, region: Region, set: StateSet) -> Bool {
+pub spec fn is_closed_set(
+  workload: Workload,
+  policy: Policy,
+  region: Region,
+  set: StateSet,
+) -> Bool {
   set.has(heap.empty) and every state: Heap {
     if set.has(state) {
-      every move: Move { is_within(set, state.after(move, problem, region)) }
+      every move: Move { is_within(set, state.after(move, workload, policy, region)) }
     }
   }
 }
@@ -71,11 +77,11 @@ fn has_empty_heap(set: StateSet) -> Bool {
   set.heads.heaps[0] == heap.empty
 }
 
-fn moves_in(set: StateSet, problem: Problem, sizes: [ByteCount]) -> List<HeadMoves> {
+fn moves_in(set: StateSet, policy: Policy, sizes: [ByteCount]) -> List<HeadMoves> {
   claim every _, groups in set.tails {
     every group in groups {
       group.index < result.size
-        and result[group.index].describes(set.heads, group.index, problem.policy, sizes)
+        and result[group.index].describes(set.heads, group.index, policy, sizes)
     }
   }
 
@@ -101,11 +107,7 @@ fn moves_in(set: StateSet, problem: Problem, sizes: [ByteCount]) -> List<HeadMov
   }
 
   parallel.filled_by(is_present.size, index => {
-    if is_present[index] {
-      HeadMoves.of(set.heads, index, problem.policy, sizes)
-    } else {
-      HeadMoves {}
-    }
+    if is_present[index] { HeadMoves.of(set.heads, index, policy, sizes) } else { HeadMoves {} }
   })
 }
 
@@ -206,7 +208,8 @@ inline fn Checker.requests_stay(self, tails: [Tail], nth: Int, holders: Holders)
   }
 
   size = @sizes[nth]
-  offers = Offers.of(tails.map(tail => tail.blocks), size, @problem, @region, @set.heads.cut)
+  offers =
+    Offers.of(tails.map(tail => tail.blocks), size, @workload, @policy, @region, @set.heads.cut)
   exits = Exits.of(@moves, nth, offers, holders) else return false
   for n, tail in tails {
     if not @exits_stay(tail, n, size, offers, exits) { return false }

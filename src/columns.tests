@@ -23,14 +23,14 @@ fn passes(side: Side, number: u32, filter: Filter) -> Bool {
 }
 
 test "the widest cut is the last within the limit" (case: SmallCase) {
-  rules = Rules.new(case.problem(), case.region)
+  rules = Rules.new(case.workload(), case.policy, case.region)
   count = Columns.new(rules, case.region).count
   expect widest_cut(rules, count) == case.region
   if count > 1 { expect widest_cut(rules, count - 1) < case.region }
 }
 
 test "columns are in order of live bytes, and list their frees" (case: SmallCase) {
-  columns = Columns.new(Rules.new(case.problem(), case.region), case.region)
+  columns = Columns.new(Rules.new(case.workload(), case.policy, case.region), case.region)
   for (parity, number, column) in all_of(columns) {
     side = columns.sides[parity]
     index = index_for(number)
@@ -50,7 +50,7 @@ test "a filter picks columns by their inner gaps and their ends" (
   gap: u8,
   end: u8,
 ) {
-  rules = Rules.new(case.problem(), case.region)
+  rules = Rules.new(case.workload(), case.policy, case.region)
   columns = Columns.new(rules, case.region)
   (later_gap, address) = (Int(gap % 12), Int(end % 12) - 1)
   for (parity, number, column) in all_of(columns) {

@@ -4,7 +4,7 @@ import ./report { Report }
 fn smallest_safe(sizes: List<problem.ByteCount>, ceiling: Int, allocator: Allocator) -> Int {
   question = Question { workload: Workload { sizes, ceiling }, allocator }
   var report = Report.new(question), region = 0
-  var searcher = question.problem().map(problem => Searcher.new(problem, 1_000_000))
+  var searcher = allocator.policy.map(policy => Searcher.new(question.workload, policy, 1_000_000))
   while report.smallest_safe() is none {
     region += 1
     report.add(

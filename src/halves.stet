@@ -1,6 +1,6 @@
 // Why a heap's moves can be worked out from its head and its tail separately. Most of it is proof.
 import ./heap { Heap, has_room, is_choice, is_gap, is_vacant, prefers, rank }
-import ./problem { ByteCount, Policy, Problem, Region }
+import ./problem { ByteCount, Policy, Region, Workload }
 
 // The head's blocks are all below the tail's.
 pub spec fn is_below(head: Heap, tail: Heap) -> Bool {
@@ -224,14 +224,15 @@ pub proof fn chooses_best_of_three(
 pub proof fn takes_chosen_gap(
   state: Heap,
   size: ByteCount,
-  problem: Problem,
+  workload: Workload,
+  policy: Policy,
   region: Region,
   gap: (Int, Int),
 ) {
-  require is_chosen(gap, state, size, problem.policy, region)
+  require is_chosen(gap, state, size, policy, region)
 
-  spec outcome = state.after(:allocate(size), problem, region)
+  spec outcome = state.after(:allocate(size), workload, policy, region)
   claim outcome is :illegal or outcome == :done(state.with_block(gap.0, size))
 
-  prove state.place(size, problem.policy, region) == gap.0
+  prove state.place(size, policy, region) == gap.0
 }

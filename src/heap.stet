@@ -1,7 +1,7 @@
 // What a move does to a heap, a byte at a time. This is the checker's account of the rules, so it's
 // written to be read and proved. The search has its own.
 import ./bits
-import ./problem { ByteCount, Move, Policy, Problem, Region }
+import ./problem { ByteCount, Move, Policy, Region, Workload }
 
 // Bit i of `used` says that byte i is in a block, and bit i of `starts` that it's a block's first.
 pub data Heap { used: u64, starts: u64 }
@@ -13,28 +13,33 @@ pub type Outcome =
   | no_room  // the request is legal, and the policy can't serve it
   | done(Heap)
 
-pub fn Heap.after(self, move: Move, problem: Problem, region: Region) -> Outcome {
+pub fn Heap.after(self, move: Move, workload: Workload, policy: Policy, region: Region) -> Outcome {
   claim never panics
   claim terminates
 
   match move {
-    :allocate(size) => @allocate(size, problem, region)
+    :allocate(size) => @allocate(size, workload, policy, region)
     :free(address) => @free(address)
   }
 }
 
-fn Heap.allocate(self, size: ByteCount, problem: Problem, region: Region) -> Outcome {
+fn Heap.allocate(
+  self,
+  size: ByteCount,
+  workload: Workload,
+  policy: Policy,
+  region: Region,
+) -> Outcome {
   claim (result is :illegal)
-    == not (problem.sizes.has(size) and @live_bytes() + size <= problem.ceiling)
+    == not (workload.sizes.has(size) and @live_bytes() + size <= workload.ceiling)
   claim if result is :no_room { not has_room(self, size, region) }
   claim if result is :done(next) { next.live_bytes() == @live_bytes() + size }
   claim if result is :done(next) {
-    @place(size, problem.policy, region) is some(start)
-      and adds_block(self, next, start, start + size)
+    @place(size, policy, region) is some(start) and adds_block(self, next, start, start + size)
   }
 
-  if not problem.sizes.has(size) or size > problem.ceiling - @live_bytes() { return :illegal }
-  start = @place(size, problem.policy, region) else return :no_room
+  if not workload.sizes.has(size) or size > workload.ceiling - @live_bytes() { return :illegal }
+  start = @place(size, policy, region) else return :no_room
   proof fills_vacant_bytes(@used, start, start + size)
   :done(Heap { used: @used | span(start, start + size), starts: @starts | span(start, start + 1) })
 }
@@ -64,20 +69,22 @@ pub fn Heap.free(self, address: Int) -> Outcome {
 }
 
 // A certificate's list of sizes may be of any length. Once it's in order and has no repeats, a size
-// that fits in a region is among its first 63, so a loop over many moves should use this problem.
-pub fn with_sizes_in_order(problem: Problem) -> Problem {
+// that fits in a region is among its first 63, so a loop over many moves should use this workload.
+pub fn with_sizes_in_order(workload: Workload) -> Workload {
   claim are_ascending(result.sizes)
-  claim every region: Region {
-    every state: Heap {
-      every move: Move {
-        state.after(move, result, region) == state.after(move, problem, region)
+  claim every policy: Policy {
+    every region: Region {
+      every state: Heap {
+        every move: Move {
+          state.after(move, result, policy, region) == state.after(move, workload, policy, region)
+        }
       }
     }
   }
 
-  var sizes = problem.sizes.sorted()
+  var sizes = workload.sizes.sorted()
   sizes.dedup()
-  Problem { ..problem, sizes }
+  Workload { ..workload, sizes }
 }
 
 // Returns the address at which the policy puts a block, or none if no gap is large enough.

@@ -6,7 +6,7 @@ fn outcome(
   policy: Policy = :first_fit,
   ceiling: ByteCount = 99,
 ) -> Outcome {
-  heap_of(picture).after(move, Problem { sizes: [1, 2, 63, 64], ceiling, policy }, picture.size)
+  heap_of(picture).after(move, Workload { sizes: [1, 2, 63, 64], ceiling }, policy, picture.size)
 }
 
 test "each policy chooses its own gap" {

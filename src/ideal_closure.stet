@@ -4,7 +4,7 @@ import parallel
 import ./closure { Flaw }
 import ./game { Moves, can_force, can_lead, is_legal, is_safe, successors }
 import ./heap { Heap, Outcome }
-import ./problem { Move, Problem, Region, Workload }
+import ./problem { Move, Policy, Region, Workload }
 
 pub fn check(workload: Workload, region: Region, states: [Heap]) {
   claim succeeds == is_closed(workload, region, states)
@@ -146,17 +146,21 @@ proof fn stays_inside(workload: Workload, region: Region, states: [Heap], moves:
 
 // The ideal allocator can do whatever a policy does. So a region that's called safe under any
 // policy is never called unsafe under ideal.
-pub proof fn no_policy_does_better(problem: Problem, region: Region, states: [Heap]) {
-  require closure.is_closed(problem, region, states)
-  claim is_safe(problem.workload(), region)
+pub proof fn no_policy_does_better(
+  workload: Workload,
+  policy: Policy,
+  region: Region,
+  states: [Heap],
+) {
+  require closure.is_closed(workload, policy, region, states)
+  claim is_safe(workload, region)
 
-  workload = problem.workload()
   prove every state in states {
     every move: Move {
       if is_legal(workload, state, move) { can_reach(states, state, move, region) }
     }
   } by {
-    prove state.after(move, problem, region) is :done(next)
+    prove state.after(move, workload, policy, region) is :done(next)
       and states.has(next)
       and can_lead(state, move, region, next)
   }

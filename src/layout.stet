@@ -7,7 +7,7 @@ import ./bits { ones }
 import ./halves { is_below }
 import ./heap { Heap, has_room, is_choice, is_gap, is_vacant, rank }
 import ./packing { address_of, has_one_more, is_inside, is_opening, stands_for }
-import ./problem { ByteCount, Move, Policy, Problem, Region, Workload, max_region }
+import ./problem { ByteCount, Move, Policy, Region, Workload, max_region }
 
 part proofs/layout, proofs/requests
 
@@ -15,7 +15,7 @@ pub type Layout = u64
 
 pub const empty: Layout = 0
 
-// A problem in a region whose layouts all fit in a word.
+// A workload and a policy, in a region whose layouts all fit in a word.
 pub type Rules {
   pub readonly sizes: List<ByteCount>,
   pub readonly ceiling: ByteCount,
@@ -41,24 +41,24 @@ pub fn largest_region(workload: Workload) -> Region {
   region
 }
 
-pub fn Rules.new(problem: Problem, region: Region) -> Rules {
-  require fits_in_word(problem.sizes, problem.ceiling, region)
-  claim result.are_for(problem) and result.region == region
+pub fn Rules.new(workload: Workload, policy: Policy, region: Region) -> Rules {
+  require fits_in_word(workload.sizes, workload.ceiling, region)
+  claim result.are_for(workload) and result.policy == policy and result.region == region
 
-  var sizes = problem.sizes.sorted()
+  var sizes = workload.sizes.sorted()
   sizes.dedup()
-  Rules { sizes, ceiling: problem.ceiling, policy: problem.policy, region }
+  Rules { sizes, ceiling: workload.ceiling, policy, region }
 }
 
 // Returns the largest legal request, if it finds no room. If it fits, so does every smaller one.
 pub fn Rules.failing_request(self, layout: Layout) -> ByteCount? {
-  claim every problem: Problem {
+  claim every workload: Workload {
     every state: Heap {
-      if @are_for(problem) and @is_layout_of(layout, state) {
+      if @are_for(workload) and @is_layout_of(layout, state) {
         match result {
-          some(size) => state.after(:allocate(size), problem, @region) is :no_room
+          some(size) => state.after(:allocate(size), workload, @policy, @region) is :no_room
           none => every size: ByteCount {
-            state.after(:allocate(size), problem, @region) is not :no_room
+            state.after(:allocate(size), workload, @policy, @region) is not :no_room
           }
         }
       }
@@ -463,10 +463,9 @@ pub inline fn hash_below(layout: Layout, count: Int) -> Int {
 
 // The rest of this file has the words that its public claims use.
 
-pub spec fn Rules.are_for(self, problem: Problem) -> Bool {
-  @ceiling == problem.ceiling
-    and @policy == problem.policy
-    and every size: ByteCount { @sizes.has(size) == problem.sizes.has(size) }
+pub spec fn Rules.are_for(self, workload: Workload) -> Bool {
+  @ceiling == workload.ceiling
+    and every size: ByteCount { @sizes.has(size) == workload.sizes.has(size) }
 }
 
 pub spec fn Rules.is_layout_of(self, layout: Layout, state: Heap) -> Bool {

@@ -21,20 +21,27 @@ fn successors(rules: Rules, layout: Layout) -> List<Layout> {
 }
 
 // Compares every move from a layout with the checker's rules, and returns the successors.
-fn compare_moves(problem: Problem, region: Region, layout: Layout) -> List<Layout> {
-  rules = Rules.new(problem, region)
+fn compare_moves(
+  workload: Workload,
+  policy: Policy,
+  region: Region,
+  layout: Layout,
+) -> List<Layout> {
+  rules = Rules.new(workload, policy, region)
   state = unpack(layout)
-  failing = problem.sizes.filter(size => state.after(:allocate(size), problem, region) is :no_room)
+  failing = workload.sizes.filter(
+    size => state.after(:allocate(size), workload, policy, region) is :no_room
+  )
   expect rules.failing_request(layout) == failing.max()
   if not failing.is_empty() { return [] }
 
   moves = List.filled_by(region, address => Move.free(address))
     + rules.sizes.map(size => Move.allocate(size))
-  legal = moves.filter(move => state.after(move, problem, region) is not :illegal)
+  legal = moves.filter(move => state.after(move, workload, policy, region) is not :illegal)
   found = successors(rules, layout)
   expect found.map(next => move_between(layout, next)) == legal
   for index, move in legal {
-    expect state.after(move, problem, region) == :done(unpack(found[index]))
+    expect state.after(move, workload, policy, region) == :done(unpack(found[index]))
   }
 
   found
@@ -48,11 +55,11 @@ test "a random walk agrees with the checker's rules" (
   policy: Policy,
   seed: u64,
 ) {
-  problem = Problem { sizes: sizes[..].map(size => ByteCount(size)), ceiling, policy }
+  workload = Workload { sizes: sizes[..].map(size => ByteCount(size)), ceiling }
   var rng = random.new(seed), layout = empty
-  region = min(1 + rng.below(63), largest_region(problem.workload()))
+  region = min(1 + rng.below(63), largest_region(workload))
   for _ in 0..60 {
-    found = compare_moves(problem, region, layout)
+    found = compare_moves(workload, policy, region, layout)
     if found.is_empty() { break }
 
     // The last successor allocates, if any does, so leaning that way fills the heap.
@@ -62,19 +69,20 @@ test "a random walk agrees with the checker's rules" (
 
 test "the word's last bit can be used" {
   (size, region) = each((1, 32), (7, 56), (63, 63))
-  problem = Problem { sizes: [size], ceiling: region, policy: each(Policy.all) }
+  workload = Workload { sizes: [size], ceiling: region }
+  policy = each(Policy.all)
   var layout = empty
   for _ in 0..region / size {
-    layout = compare_moves(problem, region, layout).last() else panic("there's room")
+    layout = compare_moves(workload, policy, region, layout).last() else panic("there's room")
   }
 
   expect layout.leading_zeros() == 0
-  expect compare_moves(problem, region, layout).size == region / size
+  expect compare_moves(workload, policy, region, layout).size == region / size
 }
 
 test "a request can be far larger than the region" {
   huge = Int.max_value()
-  rules = Rules.new(Problem { sizes: [huge], ceiling: huge, policy: :first_fit }, 63)
+  rules = Rules.new(Workload { sizes: [huge], ceiling: huge }, :first_fit, 63)
   expect rules.failing_request(empty) == huge
 }
 

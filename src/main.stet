@@ -124,7 +124,9 @@ fn sweep(
   }
 
   if options.shows_progress() { io.print_error(report.heading()) }
-  var searcher = report.question.problem().map(problem => Searcher.new(problem, options.budget))
+  var searcher = report.question.allocator.policy.map(
+    policy => Searcher.new(report.question.workload, policy, options.budget)
+  )
   for region in options.from..=(options.to else largest) {
     invariant if options.out is not none { has_shown_progress() }
 

@@ -1,6 +1,6 @@
 // A slow and obvious answer to the spec's question, for tests to compare with. It keeps a heap as a
 // picture, and calls none of the program's logic.
-import ./problem { Policy, Problem, Workload }
+import ./problem { Policy, Workload }
 
 pub data Answer {
   // Every heap that can be reached in as few moves as it takes to get stuck, or every heap that can
@@ -10,17 +10,16 @@ pub data Answer {
   failing_moves: Int?,
 }
 
-pub fn solve(problem: Problem, region: Int) -> Answer {
+pub fn solve(workload: Workload, policy: Policy, region: Int) -> Answer {
   var level: List<Text> = [".".repeat(region)], moves = 1
   var pictures = Set.of(level)
   while not level.is_empty() {
     var reached = List<Text>()
     for picture in level {
       reached.append(frees(picture))
-      for size in problem.sizes {
-        if region - picture.count(".") + size > problem.ceiling { continue }
-        next = allocate(picture, size, problem.policy)
-          else return Answer { pictures, failing_moves: moves }
+      for size in workload.sizes {
+        if region - picture.count(".") + size > workload.ceiling { continue }
+        next = allocate(picture, size, policy) else return Answer { pictures, failing_moves: moves }
         reached.push(next)
       }
     }
@@ -128,10 +127,6 @@ pub type SmallSize = Int where 1 <= it <= 5
 pub type SmallCeiling = Int where 1 <= it <= 6
 pub type SmallRegion = Int where 1 <= it <= 9
 
-pub fn SmallCase.problem(self) -> Problem {
-  Problem { sizes: [@sizes[0], @sizes[1], @sizes[2]], ceiling: @ceiling, policy: @policy }
-}
-
 pub fn SmallCase.workload(self) -> Workload {
-  Workload { sizes: @problem().sizes, ceiling: @ceiling }
+  Workload { sizes: [@sizes[0], @sizes[1], @sizes[2]], ceiling: @ceiling }
 }

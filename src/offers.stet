@@ -8,7 +8,7 @@ import ./halves { filled_below, is_ahead, is_chosen, size_of }
 import ./head_moves { chosen_gap }
 import ./heads { max_cut }
 import ./heap { Heap }
-import ./problem { ByteCount, Policy, Problem, Region }
+import ./problem { ByteCount, Policy, Region, Workload }
 
 pub type Mask = u64
 
@@ -27,19 +27,22 @@ pub data Offers {
 pub simd fn Offers.of(
   tails: [Heap],
   size: ByteCount,
-  problem: Problem,
+  workload: Workload,
+  policy: Policy,
   region: Region,
   cut: Int,
 ) -> Offers {
   require tails.size <= 64, size <= region, 0 <= cut <= max_cut
   proved require every tail in tails { tail.used >> region == 0 }
-  claim every n, tail in tails { result.describes(n, tail, size, problem, region, cut) }
+  claim every n, tail in tails {
+    result.describes(n, tail, size, workload, policy, region, cut)
+  }
 
   // A room is one more than the live bytes that a head may have, or 0 if the request is illegal.
   var rooms = [u8(0); 64], firsts = [u8(0); 64], upper_sizes = [u8(0); 64], offers = Offers {}
   for n, tail in tails {
     invariant every done in 0..n {
-      rooms[done] == (spare_bytes(tails[done], size, problem) + 1).clamp(0, 64)
+      rooms[done] == (spare_bytes(tails[done], size, workload) + 1).clamp(0, 64)
         and (rooms[done] == 0
           or (firsts[done] == first_address(tails[done], region)
             and upper_sizes[done] == size_of(offers.uppers[done])
@@ -47,18 +50,18 @@ pub simd fn Offers.of(
               offers.uppers[done],
               filled_below(tails[done], firsts[done]),
               size,
-              problem.policy,
+              policy,
               region,
             )))
     }
 
-    spare = problem.ceiling - size - tail.live_bytes()
+    spare = workload.ceiling - size - tail.live_bytes()
     rooms[n] = u8((spare + 1).clamp(0, 64))
     if spare < 0 { continue }
     first = first_address(tail, region)
     firsts[n] = u8(first)
     proof stays_in_region(tail, first, region)
-    offers.uppers[n] = chosen_gap(filled_below(tail, first), size, problem.policy, region)
+    offers.uppers[n] = chosen_gap(filled_below(tail, first), size, policy, region)
     upper_sizes[n] = u8(size_of(offers.uppers[n]))
   }
 
@@ -71,7 +74,7 @@ pub simd fn Offers.of(
           and (done > firsts[n]
             or offers.choices[done].describes(
               n,
-              problem.policy,
+              policy,
               size,
               done,
               firsts[n] - done,
@@ -81,7 +84,7 @@ pub simd fn Offers.of(
     }
 
     offers.legal_with[at] = masks.bitmask_x64(n => u8(at) < rooms[n])
-    offers.choices[at] = Choice.of(problem.policy, u8(size), u8(at), firsts, upper_sizes)
+    offers.choices[at] = Choice.of(policy, u8(size), u8(at), firsts, upper_sizes)
   }
 
   offers
@@ -145,8 +148,8 @@ pub fn first_address(tail: Heap, region: Region) -> Int { min(tail.used.trailing
 // The rest of this file has the words that the claims use, and their lemmas.
 
 // How many live bytes a head may have, if the request is to be legal.
-pub spec fn spare_bytes(tail: Heap, size: ByteCount, problem: Problem) -> Int {
-  problem.ceiling - size - tail.live_bytes()
+pub spec fn spare_bytes(tail: Heap, size: ByteCount, workload: Workload) -> Int {
+  workload.ceiling - size - tail.live_bytes()
 }
 
 pub spec fn Offers.describes(
@@ -154,21 +157,22 @@ pub spec fn Offers.describes(
   n: Int,
   tail: Heap,
   size: ByteCount,
-  problem: Problem,
+  workload: Workload,
+  policy: Policy,
   region: Region,
   cut: Int,
 ) -> Bool {
   opaque
 
-  spare = spare_bytes(tail, size, problem)
+  spare = spare_bytes(tail, size, workload)
   first = first_address(tail, region)
   if spare < 0 { return true }
   0 <= n < 64
     and cut <= max_cut
-    and is_chosen(@uppers[n], filled_below(tail, first), size, problem.policy, region)
+    and is_chosen(@uppers[n], filled_below(tail, first), size, policy, region)
     and (every live in 0..cut + 1 { has_bit(@legal_with[live], n) == (live <= spare) })
     and every end in 0..min(first, cut) + 1 {
-      @choices[end].describes(n, problem.policy, size, end, first - end, size_of(@uppers[n]))
+      @choices[end].describes(n, policy, size, end, first - end, size_of(@uppers[n]))
     }
 }
 

@@ -26,23 +26,8 @@ pub table Allocator | word: Str   | policy: Policy? {
 // free any of its blocks at any time.
 pub data Workload { sizes: List<ByteCount>, ceiling: ByteCount }
 
-// A workload, and the policy that serves it.
-pub data Problem { sizes: List<ByteCount>, ceiling: ByteCount, policy: Policy }
-
-// What a certificate answers.
+// What a certificate answers: in which regions can this allocator serve this workload?
 pub data Question { workload: Workload, allocator: Allocator }
-
-// Returns none for the ideal allocator.
-pub fn Question.problem(self) -> Problem? {
-  claim (result is none) == (@allocator is :ideal)
-  claim if result is some(problem) {
-    problem.sizes == @workload.sizes
-      and problem.ceiling == @workload.ceiling
-      and problem.policy.name == @allocator.name
-  }
-
-  Problem { sizes: @workload.sizes, ceiling: @workload.ceiling, policy: try @allocator.policy }
-}
 
 pub type Difference = policy | ceiling | sizes
 
@@ -69,8 +54,6 @@ pub spec fn is_same_workload(a: Workload, b: Workload) -> Bool {
 
 // A size above the ceiling can never be asked for.
 fn Workload.usable_sizes(self) -> Set<ByteCount> { Set.of(@sizes.filter(size => size <= @ceiling)) }
-
-pub fn Problem.workload(self) -> Workload { Workload { sizes: @sizes, ceiling: @ceiling } }
 
 pub fn sizes_text(sizes: [ByteCount]) -> Text { sizes.map(size => "{size}").join(",") }
 

@@ -2,7 +2,7 @@
 import ./closure
 import ./heap { Heap }
 import ./memory { Memory, mirrors_fill, mirrors_release, mirrors_request }
-import ./problem { ByteCount, Move, Problem, Region }
+import ./problem { ByteCount, Move, Policy, Region, Workload }
 
 pub data Step { move: Move, after: Heap }
 
@@ -20,33 +20,36 @@ pub table Reason    | message: Str {
   differs_in_memory | "doesn't replay in a real region"
 }
 
-pub fn check(problem: Problem, region: Region, example: Counterexample) {
-  claim succeeds == is_genuine(problem, region, example)
-  claim if succeeds { closure.play(problem, region, example.moves()) is :no_room }
-  claim if succeeds { not closure.is_safe(problem, region) }
+pub fn check(workload: Workload, policy: Policy, region: Region, example: Counterexample) {
+  claim succeeds == is_genuine(workload, policy, region, example)
   claim if succeeds {
-    every step in example.steps { step.after.live_bytes() <= problem.ceiling }
+    closure.play(workload, policy, region, example.moves()) is :no_room
   }
 
-  ordered = heap.with_sizes_in_order(problem)
-  var state = heap.empty, memory = Memory.new(region, problem.ceiling)
+  claim if succeeds { not closure.is_safe(workload, policy, region) }
+  claim if succeeds {
+    every step in example.steps { step.after.live_bytes() <= workload.ceiling }
+  }
+
+  ordered = heap.with_sizes_in_order(workload)
+  var state = heap.empty, memory = Memory.new(region, workload.ceiling)
   for index, step in example.steps {
-    invariant closure.play(problem, region, example.steps[..index].map(each => each.move))
+    invariant closure.play(workload, policy, region, example.steps[..index].map(each => each.move))
       == :done(state)
-    invariant state == example.before(index) and memory.mirrors(state, region, problem.ceiling)
-    invariant every done in 0..index { follows(problem, region, example, done) }
-    invariant state.live_bytes() <= problem.ceiling
-    invariant every done in example.steps[..index] { done.after.live_bytes() <= problem.ceiling }
+    invariant state == example.before(index) and memory.mirrors(state, region, workload.ceiling)
+    invariant every done in 0..index { follows(workload, policy, region, example, done) }
+    invariant state.live_bytes() <= workload.ceiling
+    invariant every done in example.steps[..index] { done.after.live_bytes() <= workload.ceiling }
 
     move_number = index + 1
-    next = match state.after(step.move, ordered, region) {
+    next = match state.after(step.move, ordered, policy, region) {
       :illegal => fail Flaw { move_number, reason: :illegal }
       :no_room => fail Flaw { move_number, reason: :fails_early }
       :done(next) => next
     }
 
     if next != step.after { fail Flaw { move_number, reason: :wrong_heap } }
-    if not replay_move(edit memory, state, step.move, problem, region) {
+    if not replay_move(edit memory, state, step.move, workload, policy, region) {
       fail Flaw { move_number, reason: :differs_in_memory }
     }
 
@@ -55,46 +58,52 @@ pub fn check(problem: Problem, region: Region, example: Counterexample) {
 
   moves = example.moves()
   move_number = moves.size
-  match state.after(:allocate(example.request), problem, region) {
+  match state.after(:allocate(example.request), workload, policy, region) {
     :illegal => fail Flaw { move_number, reason: :illegal }
     :done(_) => fail Flaw { move_number, reason: :is_served }
     :no_room => {}
   }
 
-  proof mirrors_request(memory, state, example.request, region, problem.ceiling)
+  proof mirrors_request(memory, state, example.request, region, workload.ceiling)
   if not memory.is_stuck_on(example.request) {
     fail Flaw { move_number, reason: :differs_in_memory }
   }
 
-  prove closure.play(problem, region, moves) is :no_room
+  prove closure.play(workload, policy, region, moves) is :no_room
 }
 
 fn replay_move(
   edit memory: Memory,
   state: Heap,
   move: Move,
-  problem: Problem,
+  workload: Workload,
+  policy: Policy,
   region: Region,
 ) -> Bool {
-  proved require memory.mirrors(state, region, problem.ceiling)
-  proved require state.after(move, problem, region) is :done(_)
+  proved require memory.mirrors(state, region, workload.ceiling)
+  proved require state.after(move, workload, policy, region) is :done(_)
   claim result
-  claim if state.after(move, problem, region) is :done(next) {
-    memory.mirrors(next, region, problem.ceiling)
+  claim if state.after(move, workload, policy, region) is :done(next) {
+    memory.mirrors(next, region, workload.ceiling)
   }
 
   spec before = memory
-  spec next = if state.after(move, problem, region) is :done(after) { after } else { state }
+  spec next = if state.after(move, workload, policy, region) is :done(after) {
+    after
+  } else {
+    state
+  }
+
   match move {
     :allocate(size) => {
-      start = state.place(size, problem.policy, region) else return false
-      proof mirrors_request(memory, state, size, region, problem.ceiling)
+      start = state.place(size, policy, region) else return false
+      proof mirrors_request(memory, state, size, region, workload.ceiling)
       if not memory.fill(start, size) { return false }
-      proof mirrors_fill(before, memory, state, next, start, size, region, problem.ceiling)
+      proof mirrors_fill(before, memory, state, next, start, size, region, workload.ceiling)
     }
     :free(address) => {
       if not memory.release(address) { return false }
-      proof mirrors_release(before, memory, state, next, address, region, problem.ceiling)
+      proof mirrors_release(before, memory, state, next, address, region, workload.ceiling)
     }
   }
 
@@ -106,15 +115,27 @@ pub fn Counterexample.moves(self) -> List<Move> {
 }
 
 // Each move is legal and gives the heap that's shown, and then a legal request finds no room.
-pub spec fn is_genuine(problem: Problem, region: Region, example: Counterexample) -> Bool {
-  (every index in 0..example.steps.size { follows(problem, region, example, index) })
-    and example.before(example.steps.size).after(:allocate(example.request), problem, region)
+pub spec fn is_genuine(
+  workload: Workload,
+  policy: Policy,
+  region: Region,
+  example: Counterexample,
+) -> Bool {
+  (every index in 0..example.steps.size { follows(workload, policy, region, example, index) })
+    and example.before(example.steps.size)
+        .after(:allocate(example.request), workload, policy, region)
       is :no_room
 }
 
-spec fn follows(problem: Problem, region: Region, example: Counterexample, index: Int) -> Bool {
+spec fn follows(
+  workload: Workload,
+  policy: Policy,
+  region: Region,
+  example: Counterexample,
+  index: Int,
+) -> Bool {
   example.steps.get(index) is some(step)
-    and example.before(index).after(step.move, problem, region) == :done(step.after)
+    and example.before(index).after(step.move, workload, policy, region) == :done(step.after)
 }
 
 spec fn Counterexample.before(self, index: Int) -> Heap {

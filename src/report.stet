@@ -6,7 +6,7 @@ import ./game
 import ./heap
 import ./ideal_closure
 import ./plan { Plan }
-import ./problem { Problem, Question, Region, Workload, is_same_question }
+import ./problem { Policy, Question, Region, Workload, is_same_question }
 import ./replay { Counterexample }
 import ./state_set { StateSet }
 
@@ -46,9 +46,13 @@ pub fn Report.add(edit self, finding: Finding) {
     @verdicts.get(finding.region) is some(verdict) and is_verdict_of(finding, @question, verdict)
   }
 
-  claim if succeeds and finding.evidence is :safe(states) and @question.problem() is some(problem) {
-    bulk_closure.is_closed_set(problem, finding.region, states)
-      and if states.list() returns listed { closure.is_closed(problem, finding.region, listed) }
+  claim if succeeds
+      and finding.evidence is :safe(states)
+      and @question.allocator.policy is some(policy) {
+    bulk_closure.is_closed_set(@question.workload, policy, finding.region, states)
+      and if states.list() returns listed {
+        closure.is_closed(@question.workload, policy, finding.region, listed)
+      }
   }
 
   claim if succeeds and finding.evidence is :safe(states) and @question.allocator is :ideal {
@@ -63,8 +67,8 @@ pub fn Report.add(edit self, finding: Finding) {
   }
 
   if @verdicts.has(finding.region) { fail Rejection.repeated }
-  verdict = if @question.problem() is some(problem) {
-    verdict_under(problem, finding)
+  verdict = if @question.allocator.policy is some(policy) {
+    verdict_under(@question.workload, policy, finding)
   } else {
     ideal_verdict(@question.workload, finding)
   }
@@ -72,18 +76,24 @@ pub fn Report.add(edit self, finding: Finding) {
   @verdicts[finding.region] = verdict
 }
 
-fn verdict_under(problem: Problem, finding: Finding) -> Verdict {
+fn verdict_under(workload: Workload, policy: Policy, finding: Finding) -> Verdict {
   claim if succeeds and finding.evidence is :safe(states) {
-    bulk_closure.is_closed_set(problem, finding.region, states)
+    bulk_closure.is_closed_set(workload, policy, finding.region, states)
   }
 
   match finding.evidence {
     :safe(states) => {
-      if not bulk_closure.is_closed(problem, finding.region, states) { fail Rejection.not_closed }
+      if not bulk_closure.is_closed(workload, policy, finding.region, states) {
+        fail Rejection.not_closed
+      }
+
       :safe(states.listed_count)
     }
     :unsafe(example) => {
-      replay.check(problem, finding.region, example) catch flaw { fail Rejection.no_replay(flaw) }
+      replay.check(workload, policy, finding.region, example) catch flaw {
+        fail Rejection.no_replay(flaw)
+      }
+
       :unsafe(example.steps.size + 1)
     }
     :forced(_) => fail Rejection.needs_sequence
@@ -230,8 +240,8 @@ pub fn Report.conclusion(self) -> Text {
 // The rest of this file has the words that the claims use.
 
 pub spec fn is_safe(question: Question, region: Region) -> Bool {
-  match question.problem() {
-    some(problem) => closure.is_safe(problem, region)
+  match question.allocator.policy {
+    some(policy) => closure.is_safe(question.workload, policy, region)
     none => game.is_safe(question.workload, region)
   }
 }
@@ -239,10 +249,10 @@ pub spec fn is_safe(question: Question, region: Region) -> Bool {
 pub spec fn is_verdict_of(finding: Finding, question: Question, verdict: Verdict) -> Bool {
   match finding.evidence {
     :safe(states) => verdict == :safe(states.listed_count)
-    :unsafe(example) => question.problem() is not none
+    :unsafe(example) => question.allocator.policy is not none
       and verdict is :unsafe(count)
       and count == example.steps.size + 1
-    :forced(given) => question.problem() is none
+    :forced(given) => question.allocator.policy is none
       and verdict is :unsafe(count)
       and given.wins_in(question.workload, finding.region, count)
     :undecided(budget) => verdict == :undecided(budget)
@@ -285,11 +295,12 @@ proof fn equally_safe(a: Question, b: Question, region: Region) {
   require is_same_question(a, b)
   claim is_safe(a, region) == is_safe(b, region)
 
-  if a.problem() is some(first) and b.problem() is some(second) {
+  if a.allocator.policy is some(policy) {
     prove every moves: List<problem.Move> {
-      closure.play(first, region, moves) == closure.play(second, region, moves)
+      closure.play(a.workload, policy, region, moves)
+        == closure.play(b.workload, policy, region, moves)
     } by {
-      closure.plays_alike(first, second, region, moves)
+      closure.plays_alike(a.workload, b.workload, policy, region, moves)
     }
   } else {
     prove every moves: game.Moves {

@@ -8,7 +8,7 @@ import ./columns { Columns, widest_cut }
 import ./grid { Grid }
 import ./handover
 import ./layout { Layout, Rules }
-import ./problem { ByteCount, Problem, Region }
+import ./problem { ByteCount, Policy, Region, Workload }
 import ./level { Level, max_shards }
 import ./shard { Notice, Shard, owner_of }
 import ./state_set { StateSet }
@@ -31,12 +31,13 @@ const stride = 8
 // `levels` are those before the one that the shards hold.
 type Search { shards: List<Shard>, levels: List<List<Level>?> = [] }
 
-// Searches one problem's regions in ascending order, and learns from each where to cut the next.
+// Searches regions in ascending order, and learns from each where to cut the next.
 //
 // First fit doesn't look at the region's end unless nothing else fits. So up to the level at which
 // it fails, a larger region has the same levels, and its search goes on from the `paused` one.
 pub type Searcher {
-  problem: Problem,
+  workload: Workload,
+  policy: Policy,
   pub readonly budget: Budget,
   columns: Columns,
   pub readonly region: Int = 0,
@@ -44,16 +45,16 @@ pub type Searcher {
   paused: Search? = none,
 }
 
-pub fn Searcher.new(take problem: Problem, budget: Budget) -> Searcher {
-  columns = Columns.new(Rules.new(problem, 1), 0)
-  Searcher { problem, budget, columns }
+pub fn Searcher.new(take workload: Workload, policy: Policy, budget: Budget) -> Searcher {
+  columns = Columns.new(Rules.new(workload, policy, 1), 0)
+  Searcher { workload, policy, budget, columns }
 }
 
 pub fn Searcher.explore(edit self, region: Region) -> Result {
   require region > @region
 
   @region = region
-  rules = Rules.new(@problem, region)
+  rules = Rules.new(@workload, @policy, region)
   if rules.failing_request(layout.empty) is some(request) { return :failing([], request) }
 
   // A search is quickest with about eight columns to a row, and each region has more rows than the

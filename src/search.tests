@@ -3,16 +3,16 @@ import ./pictures { heap_of }
 import ./plain
 import ./problem { ByteCount, Policy }
 
-fn explore(problem: Problem, region: Region, budget: Budget) -> plain.Answer {
-  var searcher = Searcher.new(problem, budget)
+fn explore(workload: Workload, policy: Policy, region: Region, budget: Budget) -> plain.Answer {
+  var searcher = Searcher.new(workload, policy, budget)
   plain.answer_of(searcher.explore(region))
 }
 
-fn compare_with_model(problem: Problem, region: Region) {
-  rules = Rules.new(problem, region)
-  expected = model.solve(problem, region)
+fn compare_with_model(workload: Workload, policy: Policy, region: Region) {
+  rules = Rules.new(workload, policy, region)
+  expected = model.solve(workload, policy, region)
   needed = expected.pictures.size
-  match explore(problem, region, needed) {
+  match explore(workload, policy, region, needed) {
     :closed(layouts) => {
       expect expected.failing_moves is none
       expect layouts.size == needed and layouts.is_sorted()
@@ -32,44 +32,41 @@ fn compare_with_model(problem: Problem, region: Region) {
     :over_budget => panic("the model's states are within the budget")
   }
 
-  if needed > 1 { expect explore(problem, region, needed - 1) == :over_budget }
+  if needed > 1 {
+    expect explore(workload, policy, region, needed - 1) == :over_budget
+  }
 }
 
 test "it finds the model's states or as short a failure, within exactly the model's budget" (
   case: SmallCase,
 ) {
-  compare_with_model(case.problem(), case.region)
+  compare_with_model(case.workload(), case.policy, case.region)
 }
 
 test "it agrees with the model on either side of the smallest safe size" {
-  compare_with_model(
-    Problem { sizes: [1, 2, 3], ceiling: 6, policy: each(Policy.all) },
-    each(8..13),
-  )
+  compare_with_model(Workload { sizes: [1, 2, 3], ceiling: 6 }, each(Policy.all), each(8..13))
 }
 
 test "it agrees with the model on layouts that need the top half of the word" {
-  compare_with_model(
-    Problem { sizes: [9, 13], ceiling: 36, policy: each(Policy.all) },
-    each(48, 60),
-  )
+  compare_with_model(Workload { sizes: [9, 13], ceiling: 36 }, each(Policy.all), each(48, 60))
 }
 
 // With one size, first fit can reach every subset of the places.
 test "a search that starts again with a higher cut finds every layout" {
-  problem = Problem { sizes: [1], ceiling: 19, policy: :first_fit }
-  expect explore(problem, 19, 1 << 19) is :closed(layouts) and layouts.size == 1 << 19
+  workload = Workload { sizes: [1], ceiling: 19 }
+  expect explore(workload, :first_fit, 19, 1 << 19) is :closed(layouts) and layouts.size == 1 << 19
 }
 
 // Forgets every level that it may, and looks at the budget as often as it can.
 fn compare_with_plain(
-  problem: Problem,
+  workload: Workload,
+  policy: Policy,
   region: Region,
   cut: Int,
   shard_count: Int,
   budget: Budget,
 ) {
-  rules = Rules.new(problem, region)
+  rules = Rules.new(workload, policy, region)
   if rules.failing_request(layout.empty) is not none { return }
   columns = Columns.new(rules, cut)
   grid = Grid.new(rules, columns)
@@ -87,7 +84,8 @@ test "wherever it cuts, it gives the plain search's layouts or its very path" (
 ) {
   cut_address = Int(cut) % (case.region + 1)
   compare_with_plain(
-    case.problem(),
+    case.workload(),
+    case.policy,
     case.region,
     cut_address,
     1 + shards % 5,
@@ -107,7 +105,7 @@ test "it gives the plain search's answers on long paths, wide words and many blo
     ([1, 2], 2, 62, 62),
   )
 
-  compare_with_plain(Problem { sizes, ceiling, policy: each(Policy.all) }, region, cut, 32, 30_000)
+  compare_with_plain(Workload { sizes, ceiling }, each(Policy.all), region, cut, 32, 30_000)
 }
 
 // The ceiling lets up to three of the smaller blocks be live, so there are few states.
@@ -119,24 +117,28 @@ test "it gives the plain search's answers up to the largest region, and the high
 ) {
   set_time_limit(120s)
   smaller = min(sizes[0], sizes[1])
-  problem = Problem {
-    sizes: [sizes[0], sizes[1]],
-    ceiling: smaller + Int(spare) % (3 * smaller),
-    policy: each(Policy.all),
-  }
-
-  largest = layout.largest_region(problem.workload())
+  workload = Workload { sizes: [sizes[0], sizes[1]], ceiling: smaller + Int(spare) % (3 * smaller) }
+  policy = each(Policy.all)
+  largest = layout.largest_region(workload)
   region = largest - each(0, Int(below_largest) % largest)
-  highest = widest_cut(Rules.new(problem, region), 2000)
-  compare_with_plain(problem, region, highest - each(0, Int(below_highest) % (highest + 1)), 2, 500)
+  highest = widest_cut(Rules.new(workload, policy, region), 2000)
+  compare_with_plain(
+    workload,
+    policy,
+    region,
+    highest - each(0, Int(below_highest) % (highest + 1)),
+    2,
+    500,
+  )
 }
 
 test "a searcher's earlier regions don't change its answers" {
-  problem = Problem { sizes: [1, 2, 4], ceiling: 6, policy: each(Policy.all) }
-  var searcher = Searcher.new(problem, 9999)
+  workload = Workload { sizes: [1, 2, 4], ceiling: 6 }
+  policy = each(Policy.all)
+  var searcher = Searcher.new(workload, policy, 9999)
   for region in 1..=14 {
     expect plain.answer_of(searcher.explore(region))
-      == plain.explore(Rules.new(problem, region), 9999)
+      == plain.explore(Rules.new(workload, policy, region), 9999)
   }
 }
 
@@ -146,33 +148,36 @@ test "a search that goes on from a smaller region gives what a new one would" (
   step: u8,
 ) {
   limit = each(1 + Int(budget), 9999)
-  var searcher = Searcher.new(case.problem(), limit)
+  var searcher = Searcher.new(case.workload(), case.policy, limit)
   for region in case.region..=10 by 1 + step % 2 {
     expect plain.answer_of(searcher.explore(region))
-      == plain.explore(Rules.new(case.problem(), region), limit)
+      == plain.explore(Rules.new(case.workload(), case.policy, region), limit)
   }
 }
 
 test "the budget and the ceiling can be as large as an Int" {
-  problem = Problem { sizes: [1, 2], ceiling: each(3, Int.max_value()), policy: each(Policy.all) }
-  expect explore(problem, 5, Int.max_value())
-    == plain.explore(Rules.new(problem, 5), Int.max_value())
+  workload = Workload { sizes: [1, 2], ceiling: each(3, Int.max_value()) }
+  policy = each(Policy.all)
+  expect explore(workload, policy, 5, Int.max_value())
+    == plain.explore(Rules.new(workload, policy, 5), Int.max_value())
 }
 
 test "every tiny problem has the model's verdict, at exactly the model's budget" {
   set_time_limit(120s)
   chosen = each(1..16)
   sizes = List.filled_by(4, n => ByteCount(n + 1)).filter(size => (chosen >> (size - 1)) & 1 == 1)
-  problem = Problem { sizes, ceiling: each(1..=6), policy: each(Policy.all) }
-  for region in 1..=10 { compare_with_model(problem, region) }
+  workload = Workload { sizes, ceiling: each(1..=6) }
+  policy = each(Policy.all)
+  for region in 1..=10 { compare_with_model(workload, policy, region) }
 }
 
 test "the budget's edge is exact when many shards share it, whether or not the region is safe" {
   set_time_limit(120s)
-  problem = Problem { sizes: [1, 2, 3], ceiling: 6, policy: each(Policy.all) }
+  workload = Workload { sizes: [1, 2, 3], ceiling: 6 }
+  policy = each(Policy.all)
   region = each(9, 10, 13)
-  needed = model.solve(problem, region).pictures.size
-  expect plain.explore(Rules.new(problem, region), needed) is not :over_budget
-  expect plain.explore(Rules.new(problem, region), needed - 1) is :over_budget
-  compare_with_plain(problem, region, each(3, 6), each(3, 32), each(needed - 1, needed))
+  needed = model.solve(workload, policy, region).pictures.size
+  expect plain.explore(Rules.new(workload, policy, region), needed) is not :over_budget
+  expect plain.explore(Rules.new(workload, policy, region), needed - 1) is :over_budget
+  compare_with_plain(workload, policy, region, each(3, 6), each(3, 32), each(needed - 1, needed))
 }

@@ -262,7 +262,7 @@ fn expect_verdict(case: SmallCase, allocator: Allocator, answer: model.Answer) {
 test "the checked verdict is the model's" (case: SmallCase) with scenarios {
   allocator =
     Allocator.all.first_where(named => named.policy == case.policy) else panic("it has a name")
-  expect_verdict(case, allocator, model.solve(case.problem(), case.region))
+  expect_verdict(case, allocator, model.solve(case.workload(), case.policy, case.region))
 }
 
 test "the checked verdict for the ideal allocator is the model's" (case: SmallCase) with scenarios {

@@ -13,7 +13,7 @@ spec fn Checker.knows(self, tail: Tail) -> Bool {
     and @set.heads.cut <= @region
     and every group in tail.groups {
       group.index < @moves.size
-        and @moves[group.index].describes(@set.heads, group.index, @problem.policy, @sizes)
+        and @moves[group.index].describes(@set.heads, group.index, @policy, @sizes)
     }
 }
 
@@ -43,7 +43,7 @@ spec fn Checker.keeps_move(self, tail: Tail, number: Int, move: Move) -> Bool {
   opaque
 
   @set.heads.heaps.get(number) is some(head)
-    and is_within(@set, tail.blocks.with_blocks_of(head).after(move, @problem, @region))
+    and is_within(@set, tail.blocks.with_blocks_of(head).after(move, @workload, @policy, @region))
 }
 
 // It leaves out the blocks that start in `left`.
@@ -133,7 +133,7 @@ proof fn is_known(checker: Checker, tail: Tail, n: Int, number: Int, holders: Ho
       numbering,
       lane,
       numbering.heaps[number],
-      checker.problem.policy,
+      checker.policy,
       checker.sizes,
     )
   claim holders.present.has(index) and has_bit(holders.of_head(number), n)
@@ -187,7 +187,7 @@ proof fn free_stays(
   halves.frees_in_one_half(head, tail.blocks, address)
   if head.is_start(address) {
     freed = head.without_block(address)
-    unfold moves.describes_head(numbering, lane, head, checker.problem.policy, checker.sizes)
+    unfold moves.describes_head(numbering, lane, head, checker.policy, checker.sizes)
     prove every next in moves.frees {
       if leads_to(numbering, next[lane], freed) {
         checker.set.has(tail.blocks.with_blocks_of(freed))
@@ -218,10 +218,11 @@ proof fn request_stays(
 
   spec size = checker.sizes[nth]
   spec numbering = checker.set.heads
-  spec problem = checker.problem
+  spec workload = checker.workload
+  spec policy = checker.policy
 
   require checker.knows(tail), holders.describes(n, tail.groups), have(tail.groups, number)
-  require offers.describes(n, tail.blocks, size, problem, checker.region, numbering.cut)
+  require offers.describes(n, tail.blocks, size, workload, policy, checker.region, numbering.cut)
   require every index in holders.present {
     0 <= index < checker.moves.size
       and exits.follows(checker.moves[index], index, nth, offers, holders)
@@ -237,9 +238,9 @@ proof fn request_stays(
   (moves, head) = (checker.moves[index], numbering.heaps[number])
   whole = tail.blocks.with_blocks_of(head)
   halves.live_bytes_add_up(head, tail.blocks)
-  if whole.live_bytes() + size > problem.ceiling { return }
+  if whole.live_bytes() + size > workload.ceiling { return }
 
-  unfold moves.describes_head(numbering, lane, head, problem.policy, checker.sizes)
+  unfold moves.describes_head(numbering, lane, head, policy, checker.sizes)
   request = moves.requests[nth][lane]
   end = head.used.bit_width()
   prove 0 <= n < 64 and has_bit(offers.legal_with[moves.live_bytes], n)
@@ -253,8 +254,10 @@ proof fn request_stays(
     prove exits.follows(moves, index, nth, offers, holders)
   }
 
-  way_is_right(numbering, head, tail.blocks, n, size, problem, checker.region, request, offers)
-  outcome = whole.after(:allocate(size), problem, checker.region)
+  way_is_right(
+    numbering, head, tail.blocks, n, size, workload, policy, checker.region, request, offers,
+  )
+  outcome = whole.after(:allocate(size), workload, policy, checker.region)
   if outcome is :illegal { return }
   if way is :to_head(next) {
     prove outcome is :done(after) and checker.set.has(after) by {
@@ -300,7 +303,8 @@ proof fn way_is_right(
   tail: Heap,
   n: Int,
   size: ByteCount,
-  problem: Problem,
+  workload: Workload,
+  policy: Policy,
   region: Region,
   request: Request,
   offers: Offers,
@@ -308,12 +312,12 @@ proof fn way_is_right(
   spec end = head.used.bit_width()
 
   require is_below(head, tail), end <= numbering.cut <= region, 0 <= n < 64
-  require request.describes(numbering, head, size, problem.policy)
-  require offers.describes(n, tail, size, problem, region, numbering.cut)
-  require tail.live_bytes() + size <= problem.ceiling
+  require request.describes(numbering, head, size, policy)
+  require offers.describes(n, tail, size, workload, policy, region, numbering.cut)
+  require tail.live_bytes() + size <= workload.ceiling
 
   spec way = way_for(request, u8(end), offers, n)
-  spec outcome = tail.with_blocks_of(head).after(:allocate(size), problem, region)
+  spec outcome = tail.with_blocks_of(head).after(:allocate(size), workload, policy, region)
   spec start = start_in_head(request, end, offers, n)
   claim way is not :not_asked
   claim if way is :to_head(next) {
@@ -335,35 +339,21 @@ proof fn way_is_right(
       and (outcome is :illegal or outcome == :done(tail.with_block(at, size).with_blocks_of(head)))
   }
 
-  unfold request.describes(numbering, head, size, problem.policy)
+  unfold request.describes(numbering, head, size, policy)
   halves.ends_before_tail(head, tail)
   first = first_address(tail, region)
   (inner, upper) = (request.inner_choice(), offers.uppers[n])
-  prove offers.choices[end].describes(
-    n,
-    problem.policy,
-    size,
-    end,
-    first - end,
-    halves.size_of(upper),
-  )
-  unfold offers.choices[end].describes(
-    n,
-    problem.policy,
-    size,
-    end,
-    first - end,
-    halves.size_of(upper),
-  )
-  best = best_of_three(problem.policy, size, inner, (end, first - end), upper)
+  prove offers.choices[end].describes(n, policy, size, end, first - end, halves.size_of(upper))
+  unfold offers.choices[end].describes(n, policy, size, end, first - end, halves.size_of(upper))
+  best = best_of_three(policy, size, inner, (end, first - end), upper)
 
   // The masks pick the best of the three kinds of gap, and that's the best in the whole heap.
   prove if way is :to_head(_) { best is some(gap) and gap.0 == start }
   prove if way is :crossing(_) { best is some(gap) and gap.0 == end }
   prove if way is :upper { best == upper }
-  halves.chooses_best_of_three(head, tail, size, problem.policy, region, inner, upper)
+  halves.chooses_best_of_three(head, tail, size, policy, region, inner, upper)
   if best is some(gap) {
-    halves.takes_chosen_gap(tail.with_blocks_of(head), size, problem, region, gap)
+    halves.takes_chosen_gap(tail.with_blocks_of(head), size, workload, policy, region, gap)
     block_joins_either_half(head, tail, gap.0, size)
   }
 }
@@ -380,8 +370,8 @@ proof fn checker_is_right(checker: Checker, tails: [Tail]) {
   spec set = checker.set
 
   require set.has(heap.empty)
-  require every size in checker.problem.sizes {
-    size > checker.problem.ceiling or checker.sizes.has(size)
+  require every size in checker.workload.sizes {
+    size > checker.workload.ceiling or checker.sizes.has(size)
   }
 
   require every tail in tails { is_listed(set, tail) and checker.keeps_inside(tail) }
@@ -389,7 +379,7 @@ proof fn checker_is_right(checker: Checker, tails: [Tail]) {
     any tail in tails { tail.blocks == blocks }
   }
 
-  claim is_closed_set(checker.problem, checker.region, set)
+  claim is_closed_set(checker.workload, checker.policy, checker.region, set)
 
   prove every tail in tails {
     every number in 0..max_heads {
@@ -408,7 +398,7 @@ proof fn checker_is_right(checker: Checker, tails: [Tail]) {
           is_within(
             set,
             blocks.with_blocks_of(set.heads.heaps[number])
-              .after(move, checker.problem, checker.region),
+              .after(move, checker.workload, checker.policy, checker.region),
           )
         }
       }
@@ -421,8 +411,8 @@ proof fn checker_is_right(checker: Checker, tails: [Tail]) {
 }
 
 proof fn move_stays(checker: Checker, tail: Tail, number: Int, move: Move) {
-  require every size in checker.problem.sizes {
-    size > checker.problem.ceiling or checker.sizes.has(size)
+  require every size in checker.workload.sizes {
+    size > checker.workload.ceiling or checker.sizes.has(size)
   }
 
   require is_listed(checker.set, tail), checker.keeps_inside(tail), have(tail.groups, number)
@@ -431,18 +421,26 @@ proof fn move_stays(checker: Checker, tail: Tail, number: Int, move: Move) {
   is_member(checker.set, tail.blocks, number)
 }
 
-proof fn closed_is_safe(problem: Problem, region: Region, set: StateSet) {
-  require is_closed_set(problem, region, set)
-  claim is_safe(problem, region)
+proof fn closed_is_safe(workload: Workload, policy: Policy, region: Region, set: StateSet) {
+  require is_closed_set(workload, policy, region, set)
+  claim is_safe(workload, policy, region)
 
-  prove every moves: List<Move> { play(problem, region, moves) is not :no_room } by {
-    stays_in_set(problem, region, set, moves)
+  prove every moves: List<Move> { play(workload, policy, region, moves) is not :no_room } by {
+    stays_in_set(workload, policy, region, set, moves)
   }
 }
 
-proof fn stays_in_set(problem: Problem, region: Region, set: StateSet, moves: [Move]) {
-  require is_closed_set(problem, region, set)
-  claim is_within(set, play(problem, region, moves))
+proof fn stays_in_set(
+  workload: Workload,
+  policy: Policy,
+  region: Region,
+  set: StateSet,
+  moves: [Move],
+) {
+  require is_closed_set(workload, policy, region, set)
+  claim is_within(set, play(workload, policy, region, moves))
 
-  if moves.size > 0 { stays_in_set(problem, region, set, moves[..moves.size - 1]) }
+  if moves.size > 0 {
+    stays_in_set(workload, policy, region, set, moves[..moves.size - 1])
+  }
 }
