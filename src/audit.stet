@@ -23,7 +23,7 @@ pub fn audit(path: Path?) -> Report {
           :no_replay(flaw) => "move {flaw.move_number} {flaw.reason.message}"
           :flawed_plan(flaw) => explain_plan(flaw, finding.region)
           :needs_plan => "the ideal allocator needs a plan, and not a sequence"
-          :needs_sequence => "{report.question.allocator.word} needs a sequence, and not a plan"
+          :needs_sequence => "{report.question.allocator.word()} needs a sequence, and not a plan"
           :not_closed => {
             :safe(set) = finding.evidence else panic("only a set can fail to be closed")
             states = source.states_as_listed(set, finding.region)
@@ -60,9 +60,9 @@ fn explain_plan(flaw: plan.Flaw, region: Region) -> Text {
 // asks a plain checker. `states` are those of the set, unless its file has changed since.
 fn first_flaw(question: Question, region: Region, set: StateSet, states: [Heap]) -> Text {
   {
-    match question.allocator.policy {
-      some(policy) => closure.check(question.workload, policy, region, states)
-      none => ideal_closure.check(question.workload, region, states)
+    match question.allocator {
+      :follows(policy) => closure.check(question.workload, policy, region, states)
+      :ideal => ideal_closure.check(question.workload, region, states)
     }
   } catch flaw {
     return match flaw {

@@ -3,7 +3,10 @@ import tasks
 import ./pictures { heaps_of }
 import ./problem { Workload }
 
-const one_byte = Question { workload: Workload { sizes: [1], ceiling: 1 }, allocator: :first_fit }
+const one_byte = Question {
+  workload: Workload { sizes: [1], ceiling: 1 },
+  allocator: :follows(:first_fit),
+}
 
 // Explains the rejection of the set that was `checked`, whose lines are now `read_again`.
 fn explain(checked: Str, read_again: Str) -> Text {

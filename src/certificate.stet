@@ -45,7 +45,7 @@ fn is_file_or_missing(path: Path) -> Bool {
 
 fn opening(question: Question) -> Text {
   Workload { sizes, ceiling } = question.workload
-  "{title}\nsizes {sizes_text(sizes)}\nceiling {ceiling}\npolicy {question.allocator.word}\n"
+  "{title}\nsizes {sizes_text(sizes)}\nceiling {ceiling}\npolicy {question.allocator.word()}\n"
 }
 
 const closing = "\nend\n"

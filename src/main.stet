@@ -7,7 +7,7 @@ import file_changes
 import io
 import ./audit { Rejected, audit }
 import ./certificate
-import ./decide { decide, decide_ideally }
+import ./decide { Decider }
 import ./layout
 import ./problem { Allocator, ByteCount, Question, Region, Workload }
 import ./report { Finding, Report }
@@ -24,7 +24,7 @@ data SearchOptions {
   sizes: Sizes,        // the block sizes in bytes, such as 1,2,4
   ceiling: ByteCount,  // the most bytes that may be live at once
   // where a block is placed; ideal may use any address, and needs the least that any policy could
-  policy: Allocator = :first_fit,
+  policy: PolicyOption = :first_fit,
   from: Region = 1,  // the first region size
   to: Region?,       // the last, or else it stops at the first that isn't unsafe
   // the most states to hold for one region; under ideal, every heap that fits in it counts
@@ -40,6 +40,14 @@ SearchOptions is cli.Cli {
 
 // A certificate that's printed may share a terminal with the summary, which then has to wait.
 fn SearchOptions.shows_progress(self) -> Bool { @out is not none }
+
+// cli offers a choice only among cases that hold nothing, so this has one for each allocator.
+table PolicyOption | allocator: Allocator {
+  first_fit        | :follows(:first_fit)
+  best_fit         | :follows(:best_fit)
+  worst_fit        | :follows(:worst_fit)
+  ideal            | :ideal
+}
 
 data Sizes { list: List<ByteCount> }
 
@@ -78,7 +86,7 @@ fn run_search(options: SearchOptions, out: Path?) -> u8 {
   }
 
   workload = Workload { sizes: options.sizes.list, ceiling: options.ceiling }
-  question = Question { workload, allocator: options.policy }
+  question = Question { workload, allocator: options.policy.allocator }
   largest = layout.largest_region(workload)
   too_wide =
     "with these sizes and this ceiling, a region over {largest} bytes doesn't fit in a word"
@@ -115,27 +123,16 @@ fn sweep(
   write: fn(Finding) fails io.Error,
 ) -> Bool {
   // A search that's stopped has already shown what it knows.
-  claim before decide(_, _) {
-    if options.out is not none { has_shown_progress() }
-  }
-
-  claim before decide_ideally(_, _, _) {
+  claim before Decider.decide(_, _) {
     if options.out is not none { has_shown_progress() }
   }
 
   if options.shows_progress() { io.print_error(report.heading()) }
-  var searcher = report.question.allocator.policy.map(
-    policy => Searcher.new(report.question.workload, policy, options.budget)
-  )
+  var decider = Decider.new(report.question, options.budget)
   for region in options.from..=(options.to else largest) {
     invariant if options.out is not none { has_shown_progress() }
 
-    finding = if edit searcher is some(under_policy) {
-      decide(edit under_policy, region)
-    } else {
-      decide_ideally(report.question.workload, region, options.budget)
-    }
-
+    finding = decider.decide(region)
     report.add(finding) catch _ { panic("the checker rejected the search's own evidence") }
     if options.shows_progress() { io.print_error(report.line_for(region)) }
     write(finding)

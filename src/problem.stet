@@ -8,18 +8,26 @@ pub type ByteCount = Int where it >= 1
 
 // A gap is a run of free bytes that can't be extended. A policy chooses among the gaps that are
 // large enough, and the block goes at the start of that gap. The lowest address wins a tie.
-pub type Policy =
-  | first_fit  // the lowest gap
-  | best_fit   // the smallest gap
-  | worst_fit  // the largest gap
+pub table Policy | word: Str {
+  first_fit      | "first-fit"  // the lowest gap
+  best_fit       | "best-fit"   // the smallest gap
+  worst_fit      | "worst-fit"  // the largest gap
+}
 
-// What `--policy` names. The ideal allocator follows no policy, and may put a block wherever it
-// fits.
-pub table Allocator | word: Str   | policy: Policy? {
-  first_fit         | "first-fit" | :first_fit
-  best_fit          | "best-fit"  | :best_fit
-  worst_fit         | "worst-fit" | :worst_fit
-  ideal             | "ideal"     | none
+// The ideal allocator follows no policy, and may put a block wherever it fits.
+pub type Allocator = follows(Policy) | ideal
+
+// Its name in a certificate or a summary.
+pub fn Allocator.word(self) -> Text {
+  match self {
+    :follows(policy) => policy.word
+    :ideal => "ideal"
+  }
+}
+
+pub fn parse_allocator(word: Str) -> Allocator? {
+  if word == Allocator.ideal.word() { return :ideal }
+  :follows(try Policy.all.first_where(policy => policy.word == word))
 }
 
 // A program may ask for any of the sizes, as long as its live bytes stay within the ceiling. It may

@@ -58,7 +58,7 @@ pub fn Reader.read_question(edit self) -> Question {
     else fail @malformed(`"sizes" and a list, such as 1,2`)
   ceiling = @parse_line(text => positive_after("ceiling ", text))
     else fail @malformed(`"ceiling" and a size`)
-  allocator = @parse_line(text => Allocator.all.first_where(each => text == "policy {each.word}"))
+  allocator = @parse_line(text => problem.parse_allocator(try text.strip_prefix("policy ")))
     else fail @malformed(`"policy" and its name`)
   Question { workload: Workload { sizes, ceiling }, allocator }
 }

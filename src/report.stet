@@ -48,7 +48,7 @@ pub fn Report.add(edit self, finding: Finding) {
 
   claim if succeeds
       and finding.evidence is :safe(states)
-      and @question.allocator.policy is some(policy) {
+      and @question.allocator is :follows(policy) {
     bulk_closure.is_closed_set(@question.workload, policy, finding.region, states)
       and if states.list() returns listed {
         closure.is_closed(@question.workload, policy, finding.region, listed)
@@ -67,10 +67,9 @@ pub fn Report.add(edit self, finding: Finding) {
   }
 
   if @verdicts.has(finding.region) { fail Rejection.repeated }
-  verdict = if @question.allocator.policy is some(policy) {
-    verdict_under(@question.workload, policy, finding)
-  } else {
-    ideal_verdict(@question.workload, finding)
+  verdict = match @question.allocator {
+    :follows(policy) => verdict_under(@question.workload, policy, finding)
+    :ideal => ideal_verdict(@question.workload, finding)
   }
 
   @verdicts[finding.region] = verdict
@@ -215,7 +214,7 @@ pub fn Report.summary(self) -> Text {
 
 pub fn Report.heading(self) -> Text {
   Workload { sizes, ceiling } = @question.workload
-  "sizes {problem.sizes_text(sizes)}, ceiling {ceiling}, {@question.allocator.word}"
+  "sizes {problem.sizes_text(sizes)}, ceiling {ceiling}, {@question.allocator.word()}"
 }
 
 pub fn Report.line_for(self, region: Region) -> Text {
@@ -240,19 +239,19 @@ pub fn Report.conclusion(self) -> Text {
 // The rest of this file has the words that the claims use.
 
 pub spec fn is_safe(question: Question, region: Region) -> Bool {
-  match question.allocator.policy {
-    some(policy) => closure.is_safe(question.workload, policy, region)
-    none => game.is_safe(question.workload, region)
+  match question.allocator {
+    :follows(policy) => closure.is_safe(question.workload, policy, region)
+    :ideal => game.is_safe(question.workload, region)
   }
 }
 
 pub spec fn is_verdict_of(finding: Finding, question: Question, verdict: Verdict) -> Bool {
   match finding.evidence {
     :safe(states) => verdict == :safe(states.listed_count)
-    :unsafe(example) => question.allocator.policy is not none
+    :unsafe(example) => question.allocator is :follows(_)
       and verdict is :unsafe(count)
       and count == example.steps.size + 1
-    :forced(given) => question.allocator.policy is none
+    :forced(given) => question.allocator is :ideal
       and verdict is :unsafe(count)
       and given.wins_in(question.workload, finding.region, count)
     :undecided(budget) => verdict == :undecided(budget)
@@ -295,7 +294,7 @@ proof fn equally_safe(a: Question, b: Question, region: Region) {
   require is_same_question(a, b)
   claim is_safe(a, region) == is_safe(b, region)
 
-  if a.allocator.policy is some(policy) {
+  if a.allocator is :follows(policy) {
     prove every moves: List<problem.Move> {
       closure.play(a.workload, policy, region, moves)
         == closure.play(b.workload, policy, region, moves)

@@ -1,7 +1,10 @@
 import ./pictures { heaps_of }
 
 fn twos() -> Report {
-  Report.new(Question { workload: Workload { sizes: [2], ceiling: 2 }, allocator: :best_fit })
+  Report.new(Question {
+    workload: Workload { sizes: [2], ceiling: 2 },
+    allocator: :follows(:best_fit),
+  })
 }
 
 const too_small = Finding { region: 1, evidence: :unsafe(Counterexample { steps: [], request: 2 }) }
@@ -90,16 +93,18 @@ test "the better verdict is the decided one, the shorter one or the one with the
 fn report_about(
   sizes: List<problem.ByteCount>,
   ceiling: Int,
-  allocator: problem.Allocator,
+  allocator: problem.Allocator = :follows(:first_fit),
 ) -> Report {
   Report.new(Question { workload: Workload { sizes, ceiling }, allocator })
 }
 
 test "reports are combined only if they answer the same question" {
-  first = report_about([1, 4], 4, :first_fit)
-  expect first.combined_with(report_about([4, 5, 1, 4], 4, :first_fit)).question == first.question
-  expect first.combined_with(report_about([1, 4], 4, each(:best_fit, :ideal))) fails :policy
-  expect first.combined_with(report_about([1, 4], each(3, 5), :first_fit)) fails :ceiling
-  expect first.combined_with(report_about([1], 4, :first_fit)) fails :sizes
-  expect first.combined_with(report_about([1, 2, 4], 4, :first_fit)) fails :sizes
+  first = report_about([1, 4], 4)
+  expect first.combined_with(report_about([4, 5, 1, 4], 4)).question == first.question
+  expect first.combined_with(
+    report_about([1, 4], 4, each(:follows(:best_fit), :ideal))
+  ) fails :policy
+  expect first.combined_with(report_about([1, 4], each(3, 5))) fails :ceiling
+  expect first.combined_with(report_about([1], 4)) fails :sizes
+  expect first.combined_with(report_about([1, 2, 4], 4)) fails :sizes
 }

@@ -250,7 +250,7 @@ fn expect_verdict(case: SmallCase, allocator: Allocator, answer: model.Answer) {
     "safe, with {answer.pictures.size.with_noun("state", "states")} listed"
   }
 
-  question = "--sizes {case.sizes[0]},{case.sizes[1]},{case.sizes[2]} --ceiling {case.ceiling} --policy {allocator.word}"
+  question = "--sizes {case.sizes[0]},{case.sizes[1]},{case.sizes[2]} --ceiling {case.ceiling} --policy {allocator.word()}"
   with_tool(() => {
     searched = run_command("search {question} --from {case.region} --to {case.region}")
     checked = run_command("check -", input: searched.stdout)
@@ -260,9 +260,11 @@ fn expect_verdict(case: SmallCase, allocator: Allocator, answer: model.Answer) {
 }
 
 test "the checked verdict is the model's" (case: SmallCase) with scenarios {
-  allocator =
-    Allocator.all.first_where(named => named.policy == case.policy) else panic("it has a name")
-  expect_verdict(case, allocator, model.solve(case.workload(), case.policy, case.region))
+  expect_verdict(
+    case,
+    :follows(case.policy),
+    model.solve(case.workload(), case.policy, case.region),
+  )
 }
 
 test "the checked verdict for the ideal allocator is the model's" (case: SmallCase) with scenarios {
