@@ -19,8 +19,7 @@ pub type Census {
 
 // Every layout has to fit in a word. This takes no longer if there are more of them.
 pub fn Census.new(workload: Workload, region: Region) -> Census {
-  var sizes = workload.sizes.sorted()
-  sizes.dedup()
+  sizes = layout.ascending_sizes(workload)
 
   // How many ways there are to fill the rest of the region, by address and then by live bytes.
   var ways = List.filled(region + 1, List.filled(region + 1, 1))

@@ -71,7 +71,8 @@ pub fn Heap.free(self, address: Int) -> Outcome {
 // A certificate's list of sizes may be of any length. Once it's in order and has no repeats, a size
 // that fits in a region is among its first 63, so a loop over many moves should use this workload.
 pub fn with_sizes_in_order(workload: Workload) -> Workload {
-  claim are_ascending(result.sizes)
+  claim are_ascending(result.sizes) and result.ceiling == workload.ceiling
+  claim every size: ByteCount { result.sizes.has(size) == workload.sizes.has(size) }
   claim every policy: Policy {
     every region: Region {
       every state: Heap {

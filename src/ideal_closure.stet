@@ -13,11 +13,7 @@ pub fn check(workload: Workload, region: Region, states: [Heap]) {
 
   listed = Set.of(states)
   if not listed.has(heap.empty) { fail Flaw.no_empty_heap }
-
-  // A certificate's list of sizes may be of any length, and only 63 of these can fit.
-  var sizes = workload.sizes.sorted()
-  sizes.dedup()
-  ordered = Workload { sizes, ceiling: workload.ceiling }
+  ordered = heap.with_sizes_in_order(workload)
   leak = parallel.find_where(states, state => way_out(ordered, region, listed, state) is not none)
   if leak is some(index) {
     from = states[index]

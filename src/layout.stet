@@ -41,13 +41,18 @@ pub fn largest_region(workload: Workload) -> Region {
   region
 }
 
+// Both searches try the sizes in this order, so that they can stop at the first that's too large.
+pub fn ascending_sizes(workload: Workload) -> List<ByteCount> {
+  var sizes = workload.sizes.sorted()
+  sizes.dedup()
+  sizes
+}
+
 pub fn Rules.new(workload: Workload, policy: Policy, region: Region) -> Rules {
   require fits_in_word(workload.sizes, workload.ceiling, region)
   claim result.are_for(workload) and result.policy == policy and result.region == region
 
-  var sizes = workload.sizes.sorted()
-  sizes.dedup()
-  Rules { sizes, ceiling: workload.ceiling, policy, region }
+  Rules { sizes: ascending_sizes(workload), ceiling: workload.ceiling, policy, region }
 }
 
 // Returns the largest legal request, if it finds no room. If it fits, so does every smaller one.
