@@ -8,6 +8,9 @@ import ./problem { Question, Workload, action_text, move_text, sizes_text }
 import ./reader { title }
 import ./report { Finding }
 
+// A piece of a certificate. A set can be too large to hold as text, so it's drawn as it's written.
+type Part = text(Text) | states(Listing)
+
 // Saves or prints a certificate as `io.save_or_print` would, with each finding that `fill` passes
 // to the function that it's given.
 pub fn save_or_print(
@@ -15,70 +18,41 @@ pub fn save_or_print(
   question: Question,
   fill: fn(fn(Finding) fails io.Error) fails io.Error,
 ) {
-  // A Writer is quicker, since one core can write while the others draw. But it refuses a pipe, a
-  // device or a link to one, so those are left to `io.save_or_print`, as is a file that can't be
-  // begun.
-  var has_begun = false
-  if out is some(path) and is_file_or_missing(path) {
+  if out is some(path) and suits_writer(path) {
     file_changes.save_by_writer(path, (edit writer) => {
-      has_begun = true
-      writer.add(opening(question))
-      fill(finding => save_finding(finding, edit writer))
-      writer.add(closing)
-    }) catch e {
-      if has_begun { fail e }
-    }
+      write_certificate(question, fill, part => match part {
+        :text(text) => writer.add(text)
+        :states(listing) => write_while_drawing(listing, edit writer)
+      })
+    })
+  } else {
+    io.save_or_print(out, add => {
+      write_certificate(question, fill, part => match part {
+        :text(text) => add(text)
+        :states(listing) => write_after_drawing(listing, add)
+      })
+    })
   }
-
-  if has_begun { return }
-  io.save_or_print(out, add => {
-    add(opening(question))
-    fill(finding => print_finding(finding, add))
-    add(closing)
-  })
 }
 
-fn is_file_or_missing(path: Path) -> Bool {
-  found = file_details.metadata(path, follow: false) catch _ { return false }
-  found is none or (found is some(details) and details.kind is :file)
+fn write_certificate(
+  question: Question,
+  fill: fn(fn(Finding) fails io.Error) fails io.Error,
+  write: fn(Part) fails io.Error,
+) {
+  write(:text(opening(question)))
+  fill(finding => write_finding(finding, write))
+  write(:text("\nend\n"))
+}
+
+fn write_finding(finding: Finding, write: fn(Part) fails io.Error) {
+  write(:text(text_without_states(finding)))
+  if finding.evidence is :safe(states) { write(:states(Listing.of(states, finding.region))) }
 }
 
 fn opening(question: Question) -> Text {
   Workload { sizes, ceiling } = question.workload
   "{title}\nsizes {sizes_text(sizes)}\nceiling {ceiling}\npolicy {question.allocator.word()}\n"
-}
-
-const closing = "\nend\n"
-
-// How many pages are drawn at a time.
-const batch_size = 24
-
-// A `cores.fold` would be simpler, but under one the file doesn't start on its way to the disk
-// until the final sync.
-pub fn save_finding(finding: Finding, edit writer: Writer) {
-  writer.add(text_without_states(finding))
-  :safe(states) = finding.evidence else return
-  listing = Listing.of(states, finding.region)
-  var drawn = List<List<u8>>()
-  for batch in listing.pages.chunks(batch_size) {
-    (_, next) = parallel.both_complete(
-      () => for text in drawn { writer.add(text) },
-      () => parallel.map(batch, page => listing.draw(page)),
-    )
-
-    drawn = next
-  }
-
-  for text in drawn { writer.add(text) }
-}
-
-pub fn print_finding(finding: Finding, add: fn([u8]) fails io.Error) {
-  add(text_without_states(finding))
-  :safe(states) = finding.evidence else return
-  listing = Listing.of(states, finding.region)
-  for batch in listing.pages.chunks(batch_size) {
-    for text in parallel.map(batch, page => listing.draw(page)) { add(text) }
-  }
 }
 
 fn text_without_states(finding: Finding) -> Text {
@@ -102,5 +76,40 @@ fn text_without_states(finding: Finding) -> Text {
       text
     }
     :undecided(budget) => "\nregion {region} undecided at {budget}\n"
+  }
+}
+
+// A Writer is the quicker way to save, but it refuses a pipe, a device, a descriptor or a link to
+// one. `io.save_or_print` knows standard output by its name, even if there's no such file.
+fn suits_writer(path: Path) -> Bool {
+  name: Text = "{path}"
+  if name == "/dev/stdout" or name.starts_with("/dev/fd/") { return false }
+  found = file_details.metadata(path, follow: false) catch _ { return false }
+  found is none or (found is some(details) and details.kind is :file)
+}
+
+// How many pages are drawn at a time.
+const batch_size = 24
+
+// One core writes each batch while the others draw the next. A `cores.fold` would be simpler, but
+// under one the file doesn't start on its way to the disk until the final sync.
+fn write_while_drawing(listing: Listing, edit writer: Writer) {
+  var drawn = List<List<u8>>()
+  for batch in listing.pages.chunks(batch_size) {
+    (_, next) = parallel.both_complete(
+      () => for text in drawn { writer.add(text) },
+      () => parallel.map(batch, page => listing.draw(page)),
+    )
+
+    drawn = next
+  }
+
+  for text in drawn { writer.add(text) }
+}
+
+// `add` may wait for a pipe, so it can't run beside the drawing.
+fn write_after_drawing(listing: Listing, add: fn([u8]) fails io.Error) {
+  for batch in listing.pages.chunks(batch_size) {
+    for text in parallel.map(batch, page => listing.draw(page)) { add(text) }
   }
 }

@@ -77,8 +77,7 @@ fn main() -> u8 {
 
 fn run_search(options: SearchOptions, out: Path?) -> u8 {
   // No evidence is written until the checker has accepted it.
-  claim before certificate.save_finding(written, _) { Report.add(_, written) returned _ }
-  claim before certificate.print_finding(written, _) { Report.add(_, written) returned _ }
+  claim before certificate.write_finding(written, _) { Report.add(_, written) returned _ }
 
   // The summary's last line is only given for a whole certificate.
   claim before Report.conclusion(_) {

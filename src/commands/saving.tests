@@ -12,6 +12,13 @@ test "a search prints its certificate, or saves it" with scenarios {
   })
 }
 
+test "-o can name standard output, even on a machine that has no such file" with scenarios {
+  with_tool(() => {
+    expect run_command("{small_search} -o {each("/dev/stdout", "/dev/fd/1")}")
+      == CommandResult { stdout: small_certificate, stderr: small_summary }
+  })
+}
+
 test "a certificate that can't be saved gives no verdicts" with scenarios {
   with_tool(() => {
     expect run_command("{small_search} -o missing/saved") == CommandResult {
