@@ -38,9 +38,6 @@ SearchOptions is cli.Cli {
   sizes as "--sizes LIST", policy as "--policy", out as "-o --out"
 }
 
-// A certificate that's printed may share a terminal with the summary, which then has to wait.
-fn SearchOptions.shows_progress(self) -> Bool { @out is not none }
-
 // cli offers a choice only among cases that hold nothing, so this has one for each allocator.
 table PolicyOption | allocator: Allocator {
   first_fit        | :follows(:first_fit)
@@ -70,12 +67,12 @@ table Exit  | code: u8 {
 fn main() -> u8 {
   command = cli.read<Command>("safeheap", reject_repeats: true) catch e { return cli.report(e) }
   match command {
-    :search(options) => run_search(options, options.out?.path())
+    :search(options) => run_search(options)
     :check(file, more) => run_check(file, more)
   }
 }
 
-fn run_search(options: SearchOptions, out: Path?) -> u8 {
+fn run_search(options: SearchOptions) -> u8 {
   // No evidence is written until the checker has accepted it.
   claim before certificate.write_finding(written, _) { Report.add(_, written) returned _ }
 
@@ -91,16 +88,21 @@ fn run_search(options: SearchOptions, out: Path?) -> u8 {
     "with these sizes and this ceiling, a region over {largest} bytes doesn't fit in a word"
   if (options.to else options.from) > largest { return complain(:unusable, too_wide) }
 
-  var report = Report.new(question), is_cut_off = false
-  certificate.save_or_print(out, question, write => {
-    is_cut_off = sweep(edit report, options, largest, write)
+  var report = Report.new(question)
+  certificate.save_or_print(options.out?.path(), question, write => {
+    sweep(edit report, options, largest, write)
   }) catch e {
     return complain(:unusable, "the certificate wasn't written: {e}")
   }
 
-  io.print_error(if options.shows_progress() { report.conclusion() } else { report.summary() })
-  if is_cut_off { return complain(:undecided, "undecided: {too_wide}") }
+  io.print_error(if options.out is not none { report.conclusion() } else { report.summary() })
+  if has_given_up(report, options, largest) { return complain(:undecided, "undecided: {too_wide}") }
   exit_code(report)
+}
+
+// Says whether the search stopped at the largest region, though it would have gone on.
+fn has_given_up(report: Report, options: SearchOptions, largest: Region) -> Bool {
+  options.to is none and report.calls_unsafe(largest)
 }
 
 // The heading has been printed, and so has the line of each region that the checker has accepted.
@@ -113,32 +115,30 @@ spec fn has_shown_progress() -> Bool {
     }
 }
 
-// Decides each region in turn. Returns true if it had to stop at the largest, and would have gone
-// on.
+// Decides each region in turn, and with -o prints the summary as it goes. Without -o, the
+// certificate may share a terminal with the summary, which then has to wait.
 fn sweep(
   edit report: Report,
   options: SearchOptions,
   largest: Region,
   write: fn(Finding) fails io.Error,
-) -> Bool {
+) {
   // A search that's stopped has already shown what it knows.
   claim before Decider.decide(_, _) {
     if options.out is not none { has_shown_progress() }
   }
 
-  if options.shows_progress() { io.print_error(report.heading()) }
+  if options.out is not none { io.print_error(report.heading()) }
   var decider = Decider.new(report.question, options.budget)
   for region in options.from..=(options.to else largest) {
     invariant if options.out is not none { has_shown_progress() }
 
     finding = decider.decide(region)
     report.add(finding) catch _ { panic("the checker rejected the search's own evidence") }
-    if options.shows_progress() { io.print_error(report.line_for(region)) }
+    if options.out is not none { io.print_error(report.line_for(region)) }
     write(finding)
-    if options.to is none and report.verdicts.get(region) is not some(:unsafe(_)) { return false }
+    if options.to is none and not report.calls_unsafe(region) { return }
   }
-
-  options.to is none
 }
 
 fn run_check(first: cli.FileOrDash, more: [cli.FileOrDash]) -> u8 {

@@ -202,6 +202,10 @@ pub fn Report.smallest_safe(self) -> Region? {
   none
 }
 
+pub fn Report.calls_unsafe(self, region: Region) -> Bool {
+  @verdicts.get(region) is some(:unsafe(_))
+}
+
 pub fn Report.has_undecided(self) -> Bool {
   @verdicts.any((_, verdict) => verdict is :undecided(_))
 }
