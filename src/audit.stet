@@ -25,7 +25,7 @@ pub fn audit(path: Path?) -> Report {
           :needs_plan => "the ideal allocator needs a plan, and not a sequence"
           :needs_sequence => "{report.question.allocator.word()} needs a sequence, and not a plan"
           :not_closed => {
-            :safe(set) = finding.evidence else panic("only a set can fail to be closed")
+            :closed_set(set) = finding.evidence else panic("only a set can fail to be closed")
             states = source.states_as_listed(set, finding.region)
             first_flaw(report.question, finding.region, set, states)
           }
@@ -45,7 +45,8 @@ fn explain_plan(flaw: plan.Flaw, region: Region) -> Text {
   from = flaw.state.picture(region)
   match flaw.reason {
     :has_no_line => "the plan has no line for {from}"
-    :is_first => "the plan begins with {from}, and not with {heap.empty.picture(region)}"
+    :is_first_but_not_empty =>
+      "the plan begins with {from}, and not with {heap.empty.picture(region)}"
     :is_repeated => "{from} has two lines"
     :illegal(move) => "from {from}, {move_text(move)} isn't legal"
     :finds_no_room(move) => "from {from}, {move_text(move)} finds no room"

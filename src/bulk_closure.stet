@@ -1,4 +1,5 @@
-// Decides what closure.stet does, for 64 tails at a time. It only says whether the set is closed.
+// Checks the evidence that a region is safe under a policy, which is a set that's closed as
+// closure.stet defines it. It takes 64 tails at a time, and doesn't say what's wrong with a set.
 //
 // A move among a tail's blocks keeps the head, so it's checked for a group of heads with one
 // instruction. A move among a head's blocks keeps the tail, so once the bits have been transposed,

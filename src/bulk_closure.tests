@@ -4,7 +4,7 @@ import ./model { SmallCase }
 import ./pictures { heaps_of, random_heap }
 import ./problem { Move, Policy }
 
-// Compares it with the proved checker, and returns their verdict.
+// Compares it with the plain checker, and returns their verdict.
 fn compare(workload: Workload, policy: Policy, region: Region, cut: Int, states: [Heap]) -> Bool {
   expected = {
     closure.check(workload, policy, region, states)
@@ -36,7 +36,7 @@ fn reachable(workload: Workload, policy: Policy, region: Region, from: [Heap]) -
   states
 }
 
-test "it agrees with the proved checker, with stray states or with one missing" (
+test "it agrees with the plain checker, with stray states or with one missing" (
   case: SmallCase,
   cut: u8,
   seed: u64,

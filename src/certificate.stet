@@ -47,7 +47,7 @@ fn write_certificate(
 
 fn write_finding(finding: Finding, write: fn(Part) fails io.Error) {
   write(:text(text_without_states(finding)))
-  if finding.evidence is :safe(states) { write(:states(Listing.of(states, finding.region))) }
+  if finding.evidence is :closed_set(states) { write(:states(Listing.of(states, finding.region))) }
 }
 
 fn opening(question: Question) -> Text {
@@ -58,8 +58,8 @@ fn opening(question: Question) -> Text {
 fn text_without_states(finding: Finding) -> Text {
   region = finding.region
   match finding.evidence {
-    :safe(_) => "\nregion {region} safe\n"
-    :unsafe(example) => {
+    :closed_set(_) => "\nregion {region} safe\n"
+    :sequence(example) => {
       var text = "\nregion {region} unsafe\n"
       for step in example.steps {
         text.add("{step.after.picture(region)} {move_text(step.move)}\n")
@@ -67,7 +67,7 @@ fn text_without_states(finding: Finding) -> Text {
 
       text + "cannot allocate {example.request}\n"
     }
-    :forced(plan) => {
+    :plan(plan) => {
       var text = "\nregion {region} unsafe\n"
       for line in plan.lines {
         text.add("{line.state.picture(region)} {action_text(line.action)}\n")

@@ -1,4 +1,7 @@
-// Checks the evidence that a region is safe, which is a set of states that no legal move can leave.
+// Defines what it means, under a policy, for a set to be closed and a region to be safe.
+//
+// `check` is the plain checker, which takes one state at a time. The commands get their verdict
+// from bulk_closure.stet, and run this one only to explain why a set was rejected.
 import parallel
 import ./heap { Heap, Outcome }
 import ./problem { Move, Policy, Region, Workload, is_same_workload }

@@ -32,8 +32,8 @@ pub fn Decider.decide(edit self, region: Region) -> Finding {
 
 fn decide_under_policy(edit searcher: Searcher, region: Region) -> Evidence {
   match take searcher.explore(region) {
-    :closed(states) => :safe(states)
-    :failing(path, request) => :unsafe(Counterexample { steps: steps_along(path), request })
+    :closed(states) => :closed_set(states)
+    :failing(path, request) => :sequence(Counterexample { steps: steps_along(path), request })
     :over_budget => :undecided(searcher.budget)
   }
 }
@@ -48,8 +48,8 @@ fn steps_along(path: [Layout]) -> List<Step> {
 fn decide_ideally(workload: Workload, region: Region, budget: Budget) -> Evidence {
   match ideal_search.explore(workload, region, budget) {
     :closed(layouts) =>
-      :safe(StateSet.of(workload.sizes, region, layouts.map(each => layout.unpack(each))))
-    :forced(lines) => :forced(Plan {
+      :closed_set(StateSet.of(workload.sizes, region, layouts.map(each => layout.unpack(each))))
+    :forced(lines) => :plan(Plan {
       lines: lines.map(((from, action)) => Line { state: layout.unpack(from), action }),
     })
     :over_budget => :undecided(budget)

@@ -17,11 +17,11 @@ pub inline fn draw_lines(layouts: [Layout], region: Region) -> List<u8> {
   }
 
   // Whole pieces are stored, so each line runs over into the place of the next.
-  var text = List.filled(layouts.size * (region + 1) + line_room, u8(0))
+  var text = List.filled(layouts.size * (region + 1) + room_to_draw, u8(0))
   edit room = text[..]
   var high_bits = u64.max_value(), high_picture = [u8(0); 64], at: Size = 0
   for n, layout in layouts {
-    invariant at == n * (region + 1) and room.size == layouts.size * (region + 1) + line_room
+    invariant at == n * (region + 1) and room.size == layouts.size * (region + 1) + room_to_draw
     invariant high_bits == u64.max_value()
       or draws(high_picture, high_bits, high_bits.count_ones() % 2, reach, 64)
 
@@ -31,7 +31,7 @@ pub inline fn draw_lines(layouts: [Layout], region: Region) -> List<u8> {
     }
 
     spec before = room
-    draw_line(edit room[at..at + line_room], layout, high_picture, region)
+    draw_line(edit room[at..at + room_to_draw], layout, high_picture, region)
     proof has_one_more_line(before, room, at, layouts[..n], layout, region)
     at += region + 1
   }
@@ -42,13 +42,14 @@ pub inline fn draw_lines(layouts: [Layout], region: Region) -> List<u8> {
   text
 }
 
-const line_room = 16 + 64
+// Drawing a line may store this many bytes: up to 16 for its low bits, and then `high_picture`.
+const room_to_draw = 16 + 64
 
 inline fn draw_line(edit line: [u8], layout: Layout, high_picture: [u8; 64], region: Region) {
-  require line.size == line_room
+  require line.size == room_to_draw
   proved require layout.count_ones() % 2 == 0
   proved require draws(high_picture, layout >> 16, (layout >> 16).count_ones() % 2, reach, 64)
-  claim line.size == line_room and line[region] == '\n' and draws(line, layout, 0, reach, region)
+  claim line.size == room_to_draw and line[region] == '\n' and draws(line, layout, 0, reach, region)
 
   first = piece_of(layout, 0)
   carry = u8.wrap(layout).count_ones() & 1
@@ -273,9 +274,11 @@ proof fn has_one_more_line(
   layout: Layout,
   region: Region,
 ) {
-  require 0 <= at <= after.size - line_room, before.size == after.size, before[..at] == after[..at]
+  require 0 <= at <= after.size - room_to_draw,
+    before.size == after.size,
+    before[..at] == after[..at]
   require has_lines(before, at, done, region), fits(layout, region)
-  require after[at + region] == '\n', draws(after[at..at + line_room], layout, 0, reach, region)
+  require after[at + region] == '\n', draws(after[at..at + room_to_draw], layout, 0, reach, region)
   claim has_lines(after, at + region + 1, done + [layout], region)
 
   state_lines.lists_same_part(after, 0, before, at, region)
@@ -284,7 +287,7 @@ proof fn has_one_more_line(
       has_lines(after, at + region + 1, done + [layout], region)
     }
   } by {
-    draws_heap(after[at..at + line_room], layout, found, region)
+    draws_heap(after[at..at + room_to_draw], layout, found, region)
     state_lines.lists_one_more(after, 0, at, region, found)
     prove every state: Heap {
       if stands_for(layout, state) { state == found }

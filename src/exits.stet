@@ -181,7 +181,7 @@ inline fn three_ways(asked: Mask, first: Mask, second: Mask) -> (Mask, Mask, Mas
   (asked & first, asked & ~first & second, asked & ~first & ~second)
 }
 
-// The rest of this file has the words that the claims use, and their lemmas.
+// The rest of this file has the words that the claims use.
 
 // What the tables say that the request does to one state.
 pub spec type Way = not_asked | to_head(Int) | crossing(end: Int) | upper

@@ -16,7 +16,7 @@ pub data Flaw { state: Heap, reason: Reason }
 
 pub type Reason =
   | has_no_line
-  | is_first
+  | is_first_but_not_empty
   | is_repeated
   | illegal(Move)
   | finds_no_room(Move)
@@ -32,7 +32,10 @@ pub fn check(workload: Workload, region: Region, plan: Plan) -> Int {
   claim if succeeds { not game.is_safe(workload, region) }
 
   first = plan.lines.first() else fail Flaw { state: heap.empty, reason: :has_no_line }
-  if first.state != heap.empty { fail Flaw { state: first.state, reason: :is_first } }
+  if first.state != heap.empty {
+    fail Flaw { state: first.state, reason: :is_first_but_not_empty }
+  }
+
   numbers = number_lines(plan.lines)
 
   // A certificate's list of sizes may be of any length, and any of them may be on every line.

@@ -33,7 +33,7 @@ test "a line that play can't reach doesn't count, whatever its blocks' sizes" {
 
 test "a plan has to begin with the empty heap" {
   expect checked([]) fails flaw("....", :has_no_line)
-  expect checked(genuine()[1..].list()) fails flaw("#=..", :is_first)
+  expect checked(genuine()[1..].list()) fails flaw("#=..", :is_first_but_not_empty)
 }
 
 test "a heap can't have two lines, even if they're alike" {

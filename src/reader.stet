@@ -36,7 +36,7 @@ type Heading = safe | unsafe | undecided(budget: Int)
 
 // Reads standard input if there's no path. A batch of states is about `batch_bytes` of text.
 pub fn Reader.open(path: Path?, batch_bytes: Int = 2 << 20) -> Reader {
-  require batch_bytes >= state_lines.line_room
+  require batch_bytes >= state_lines.room_to_scan
 
   // If that fails, so does opening it as a stream, which says why.
   file = large_file(path, batch_bytes / 8) catch _ { none }
@@ -67,9 +67,9 @@ pub fn Reader.read_finding(edit self, question: Question) -> Finding {
   (region, heading) = @parse_line(text => parse_heading(text))
     else fail @malformed(`"region", its size and a verdict`)
   evidence: Evidence = match heading {
-    :safe => :safe(@read_states(question.workload.sizes, region))
-    :unsafe if @is_at_plan(question.allocator, region) => :forced(@read_plan(region))
-    :unsafe => :unsafe(@read_counterexample(region))
+    :safe => :closed_set(@read_states(question.workload.sizes, region))
+    :unsafe if @is_at_plan(question.allocator, region) => :plan(@read_plan(region))
+    :unsafe => :sequence(@read_counterexample(region))
     :undecided(budget) => :undecided(budget)
   }
 
@@ -99,7 +99,7 @@ fn Reader.read_states(edit self, sizes: [ByteCount], region: Region) -> StateSet
         if edit @listed is :kept(batches) { batches.push(full) }
       }
 
-      _ = @input.fill(state_lines.line_room)
+      _ = @input.fill(state_lines.room_to_scan)
       count = state_lines.scan(
         @input.buffered(),
         region,

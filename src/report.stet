@@ -10,12 +10,12 @@ import ./problem { Policy, Question, Region, Workload, is_same_question }
 import ./replay { Counterexample }
 import ./state_set { StateSet }
 
-// A counterexample shows that a region is unsafe under a policy, and a plan that it's unsafe for
+// A sequence shows that a region is unsafe under a policy, and a plan that it's unsafe for
 // the ideal allocator.
 pub type Evidence =
-  | safe(states: StateSet)
-  | unsafe(Counterexample)
-  | forced(Plan)
+  | closed_set(states: StateSet)
+  | sequence(Counterexample)
+  | plan(Plan)
   | undecided(budget: Int)
 
 pub data Finding { region: Region, evidence: Evidence }
@@ -47,7 +47,7 @@ pub fn Report.add(edit self, finding: Finding) {
   }
 
   claim if succeeds
-      and finding.evidence is :safe(states)
+      and finding.evidence is :closed_set(states)
       and @question.allocator is :follows(policy) {
     bulk_closure.is_closed_set(@question.workload, policy, finding.region, states)
       and if states.list() returns listed {
@@ -55,12 +55,12 @@ pub fn Report.add(edit self, finding: Finding) {
       }
   }
 
-  claim if succeeds and finding.evidence is :safe(states) and @question.allocator is :ideal {
+  claim if succeeds and finding.evidence is :closed_set(states) and @question.allocator is :ideal {
     ideal_closure.is_closed(@question.workload, finding.region, states.list())
       and ideal_closure.can_stay_for_ever(@question.workload, finding.region, states.list())
   }
 
-  claim if finding.evidence is :forced(given) and @question.allocator is :ideal {
+  claim if finding.evidence is :plan(given) and @question.allocator is :ideal {
     succeeds
       == (not (old @verdicts).has(finding.region)
         and given.is_genuine(@question.workload, finding.region))
@@ -76,41 +76,41 @@ pub fn Report.add(edit self, finding: Finding) {
 }
 
 fn verdict_under(workload: Workload, policy: Policy, finding: Finding) -> Verdict {
-  claim if succeeds and finding.evidence is :safe(states) {
+  claim if succeeds and finding.evidence is :closed_set(states) {
     bulk_closure.is_closed_set(workload, policy, finding.region, states)
   }
 
   match finding.evidence {
-    :safe(states) => {
+    :closed_set(states) => {
       if not bulk_closure.is_closed(workload, policy, finding.region, states) {
         fail Rejection.not_closed
       }
 
       :safe(states.listed_count)
     }
-    :unsafe(example) => {
+    :sequence(example) => {
       replay.check(workload, policy, finding.region, example) catch flaw {
         fail Rejection.no_replay(flaw)
       }
 
       :unsafe(example.steps.size + 1)
     }
-    :forced(_) => fail Rejection.needs_sequence
+    :plan(_) => fail Rejection.needs_sequence
     :undecided(budget) => :undecided(budget)
   }
 }
 
 fn ideal_verdict(workload: Workload, finding: Finding) -> Verdict {
   match finding.evidence {
-    :safe(states) => {
+    :closed_set(states) => {
       ideal_closure.check(workload, finding.region, states.list()) catch _ {
         fail Rejection.not_closed
       }
 
       :safe(states.listed_count)
     }
-    :unsafe(_) => fail Rejection.needs_plan
-    :forced(given) => {
+    :sequence(_) => fail Rejection.needs_plan
+    :plan(given) => {
       longest = plan.check(workload, finding.region, given) catch flaw {
         fail Rejection.flawed_plan(flaw)
       }
@@ -251,11 +251,11 @@ pub spec fn is_safe(question: Question, region: Region) -> Bool {
 
 pub spec fn is_verdict_of(finding: Finding, question: Question, verdict: Verdict) -> Bool {
   match finding.evidence {
-    :safe(states) => verdict == :safe(states.listed_count)
-    :unsafe(example) => question.allocator is :follows(_)
+    :closed_set(states) => verdict == :safe(states.listed_count)
+    :sequence(example) => question.allocator is :follows(_)
       and verdict is :unsafe(count)
       and count == example.steps.size + 1
-    :forced(given) => question.allocator is :ideal
+    :plan(given) => question.allocator is :ideal
       and verdict is :unsafe(count)
       and given.wins_in(question.workload, finding.region, count)
     :undecided(budget) => verdict == :undecided(budget)

@@ -7,10 +7,13 @@ fn twos() -> Report {
   })
 }
 
-const too_small = Finding { region: 1, evidence: :unsafe(Counterexample { steps: [], request: 2 }) }
+const too_small = Finding {
+  region: 1,
+  evidence: :sequence(Counterexample { steps: [], request: 2 }),
+}
 
 fn just_enough() -> Finding {
-  Finding { region: 2, evidence: :safe(StateSet.of([2], 2, heaps_of(".. #="))) }
+  Finding { region: 2, evidence: :closed_set(StateSet.of([2], 2, heaps_of(".. #="))) }
 }
 
 test "a safe region is the smallest once every smaller one has failed" {
@@ -44,7 +47,7 @@ test "wrong evidence gives no verdict" {
   var report = twos()
   expect report.add(Finding {
     region: 1,
-    evidence: :safe(StateSet.of([2], 1, heaps_of("."))),
+    evidence: :closed_set(StateSet.of([2], 1, heaps_of("."))),
   }) fails :not_closed
 
   expect report.add(Finding { ..too_small, region: 2 }) fails :no_replay(_)

@@ -8,7 +8,7 @@ import ./problem { Region }
 import ./state_set { Batch }
 
 // A line is read only if the text has this many bytes from its start.
-pub const line_room = 64
+pub const room_to_scan = 64
 
 // One of the lines that begin in `from..to` has this state's picture.
 pub spec fn lists(text: [u8], from: Int, to: Int, region: Region, state: Heap) -> Bool {
@@ -58,12 +58,12 @@ inline fn scan_lanes<lanes>(
   }
 
   var at: Size = 0, count: Size = 0
-  while at + line_room <= text.size {
+  while at + room_to_scan <= text.size {
     invariant at == count * (region + 1)
       and batch.count == old batch.count + count
       and starts_line(text, at)
 
-    found = heap_on<lanes>(text[at..at + line_room], region) else break
+    found = heap_on<lanes>(text[at..at + room_to_scan], region) else break
     proof lists_one_more(text, 0, at, region, found)
     keep(batch.add(numbering, found))
     at += region + 1
@@ -74,7 +74,7 @@ inline fn scan_lanes<lanes>(
 }
 
 inline fn heap_on<lanes>(line: [u8], region: Region) -> Heap? {
-  require region < lanes, line.size == line_room
+  require region < lanes, line.size == room_to_scan
   claim if result is some(state) { state.is_drawn(line, 0, region) and line[region] == '\n' }
 
   bytes = (u64(1) << region) - 1
@@ -89,7 +89,7 @@ inline fn heap_on<lanes>(line: [u8], region: Region) -> Heap? {
 }
 
 inline fn places_of<lanes>(line: [u8], symbol: u8) -> u64 {
-  require line.size == line_room
+  require line.size == room_to_scan
   claim every k in 0..lanes { has_bit(result, k) == (line[k] == symbol) }
 
   if lanes == 32 {
@@ -127,15 +127,15 @@ pub fn read_batch(file: io.File, start: Int, end: Int, region: Region, numbering
     }
   }
 
-  var batch = Batch.new(), buffer = List.filled(buffer_size + line_room, u8(0)), at = start
+  var batch = Batch.new(), buffer = List.filled(buffer_size + room_to_scan, u8(0)), at = start
   while at < end {
-    invariant at == start + batch.count * (region + 1) and buffer.size == buffer_size + line_room
+    invariant at == start + batch.count * (region + 1) and buffer.size == buffer_size + room_to_scan
 
     size = file.read_at(at, edit buffer[..min(buffer_size, end - at)])
 
     // The zeros give the last line its room, and can't complete one that's cut short.
-    buffer[size..size + line_room].fill(0)
-    count = scan(buffer[..size + line_room], region, numbering, edit batch, _ => {})
+    buffer[size..size + room_to_scan].fill(0)
+    count = scan(buffer[..size + room_to_scan], region, numbering, edit batch, _ => {})
     prove every contents: List<u8> {
       if io.holds(file.name, contents) and starts_line(contents, start) {
         is_read_into(batch, contents, start, region, numbering)
@@ -143,7 +143,7 @@ pub fn read_batch(file: io.File, start: Int, end: Int, region: Region, numbering
     } by {
       prove starts_line(contents, at)
       prove contents[at..at + size] == buffer[..size]
-      lists_same_part(contents, at, buffer[..size + line_room], count * (region + 1), region)
+      lists_same_part(contents, at, buffer[..size + room_to_scan], count * (region + 1), region)
     }
 
     if count == 0 { break }
