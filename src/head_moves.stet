@@ -234,8 +234,8 @@ proof fn stays_a_head(head: Heap, first: u64, cut: Int) {
 proof fn grows_a_head(head: Heap, start: Int, size: ByteCount, cut: Int) {
   require 0 <= cut <= heads.max_cut,
     is_head(head, cut),
-    0 <= start <= 12,
-    size <= 12,
+    0 <= start <= heads.max_cut,
+    size <= heads.max_cut,
     start + size <= cut
   claim is_head(head.with_block(start, size), cut) by bits
 }

@@ -7,11 +7,15 @@ import ./problem { ByteCount, Region }
 
 pub const max_cut = 12
 
+// A head's `used` and `starts` have a bit for each byte below the cut, so each is less than this.
+const pattern_count = 1 << max_cut
+
 // Heads are numbered in groups of 64, and those of a group have the same number of blocks.
 pub const group_size = 64
 
-// This leaves the last index that a u16 can hold unused.
-pub const max_heads = group_size * 65_535
+// A group's index is a u16, and the last one is left unused.
+pub const index_count = Int(u16.max_value()) + 1
+pub const max_heads = group_size * (index_count - 1)
 
 // It's what `number_of` returns for a head that isn't listed, so it's no number in any set.
 const unlisted = u32.max_value()
@@ -229,12 +233,12 @@ proof fn head_is_found(head: Heap, tail: Heap, cut: Int) {
 
 // Reads a head as a number in base 3, with a digit for each byte.
 inline fn code_of(head: Heap) -> Int {
-  Int(in_base_3[Int(head.used % (1 << max_cut))]) + in_base_3[Int(head.starts % (1 << max_cut))]
+  Int(in_base_3[Int(head.used % pattern_count)]) + in_base_3[Int(head.starts % pattern_count)]
 }
 
-const in_base_3: [u32; 1 << max_cut] = {
-  var values = [u32(0); 1 << max_cut]
-  for bits in 1..1 << max_cut { values[bits] = 3 * values[bits / 2] + u32(bits % 2) }
+const in_base_3: [u32; pattern_count] = {
+  var values = [u32(0); pattern_count]
+  for bits in 1..pattern_count { values[bits] = 3 * values[bits / 2] + u32(bits % 2) }
   values
 }
 
@@ -242,15 +246,15 @@ proof fn codes_differ(a: Heap, b: Heap, cut: Int) {
   require 0 <= cut <= max_cut, is_head(a, cut), is_head(b, cut), code_of(a) == code_of(b)
   claim a == b
 
-  prove a.used < 4096 and a.starts < 4096 and a.starts & ~a.used == 0 by bits
-  prove b.used < 4096 and b.starts < 4096 and b.starts & ~b.used == 0 by bits
+  prove a.used < pattern_count and a.starts < pattern_count and a.starts & ~a.used == 0 by bits
+  prove b.used < pattern_count and b.starts < pattern_count and b.starts & ~b.used == 0 by bits
 
   digits_differ(a.used, a.starts, b.used, b.starts)
 }
 
 proof fn digits_differ(used: u64, starts: u64, other_used: u64, other_starts: u64) {
-  require used < 4096, starts < 4096, starts & ~used == 0
-  require other_used < 4096, other_starts < 4096, other_starts & ~other_used == 0
+  require used < pattern_count, starts < pattern_count, starts & ~used == 0
+  require other_used < pattern_count, other_starts < pattern_count, other_starts & ~other_used == 0
   require in_base_3[used] + in_base_3[starts] == in_base_3[other_used] + in_base_3[other_starts]
   claim used == other_used and starts == other_starts
   decreases used + other_used
@@ -267,6 +271,6 @@ proof fn digits_differ(used: u64, starts: u64, other_used: u64, other_starts: u6
 }
 
 proof fn last_digit(bits: u64) {
-  require bits < 4096
+  require bits < pattern_count
   claim in_base_3[bits] == 3 * in_base_3[bits / 2] + bits % 2 by bits
 }

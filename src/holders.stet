@@ -1,5 +1,5 @@
 // Turns up to 64 tails' heads into each head's tails.
-import ./heads { group_size }
+import ./heads { group_size, index_count }
 import ./heap { Heap }
 import ./offers { Mask }
 import ./state_set { Group, have, is_in_order }
@@ -60,10 +60,10 @@ pub inline fn Holders.of_head(self, head: Int) -> Mask { @masks.get(head) else 0
 pub spec fn Holders.describes(self, n: Int, groups: [Group]) -> Bool {
   opaque
 
-  every number in 0..group_size * 65_536 {
+  every number in 0..group_size * index_count {
     has_bit(@of_head(number), n) == have(groups, number)
       and if have(groups, number) { @present.has(number / group_size) }
-  } and @masks.size <= group_size * 65_536
+  } and @masks.size <= group_size * index_count
 }
 
 spec fn word_at(masks: [Mask], index: Int, n: Int) -> Mask {
@@ -73,7 +73,7 @@ spec fn word_at(masks: [Mask], index: Int, n: Int) -> Mask {
 // Word n of each square has the members of the group with that square's index.
 spec fn has_column(masks: [Mask], n: Int, groups: [Group]) -> Bool {
   (every group in groups { word_at(masks, group.index, n) == group.members })
-    and every index in 0..65_536 {
+    and every index in 0..index_count {
       word_at(masks, index, n) == 0 or any group in groups { group.index == index }
     }
 }
@@ -90,7 +90,7 @@ proof fn reads_column(holders: Holders, columns: [Mask], n: Int, groups: [Group]
   require 0 <= n < 64, has_column(columns, n, groups)
   require holders.masks.size == columns.size,
     columns.size % group_size == 0,
-    columns.size <= group_size * 65_536
+    columns.size <= group_size * index_count
   require every number, mask in holders.masks { is_transposed(mask, columns, number) }
   require every number, mask in holders.masks {
     mask == 0 or holders.present.has(number / group_size)
@@ -99,7 +99,7 @@ proof fn reads_column(holders: Holders, columns: [Mask], n: Int, groups: [Group]
   claim holders.describes(n, groups)
 
   zero_has_no_bits()
-  prove every number in 0..group_size * 65_536 {
+  prove every number in 0..group_size * index_count {
     has_bit(holders.of_head(number), n) == have(groups, number)
   }
 }

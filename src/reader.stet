@@ -126,7 +126,8 @@ fn Reader.read_states(edit self, sizes: [ByteCount], region: Region) -> StateSet
   pile.into_set(numbering)
 }
 
-// It's only for choosing a cut, so it needn't be exact.
+// It's only for choosing a cut, so it needn't be exact. No picture has an `e`, but the line after a
+// set begins with "region" or "end". If there's none in sight, the set may fill the input.
 fn Reader.most_states(edit self, region: Region) -> Int {
   _ = @input.fill(1 << 16)
   bytes = @input.buffered().find('e') else @input.size() else Int.max_value()

@@ -50,6 +50,13 @@ pub fn Searcher.new(take workload: Workload, policy: Policy, budget: Budget) -> 
   Searcher { workload, policy, budget, columns }
 }
 
+// A search is quickest with about eight columns to a row, but `widen` has to be asked for more. It
+// rounds the cut down, and it goes by the last region's rows, where this one will have more.
+const first_ratio = 20
+
+// A search that was given up for having too many rows had found only some of them.
+const retry_ratio = 64
+
 pub fn Searcher.explore(edit self, region: Region) -> Result {
   require region > @region
 
@@ -57,28 +64,41 @@ pub fn Searcher.explore(edit self, region: Region) -> Result {
   rules = Rules.new(@workload, @policy, region)
   if rules.failing_request(layout.empty) is some(request) { return :failing([], request) }
 
-  // A search is quickest with about eight columns to a row, and each region has more rows than the
-  // last. If there turn out to be far more, it soon shows, and the search starts again.
-  if @paused is none { @widen(rules, 20) }
+  if @paused is none { @widen(rules, first_ratio) }
   loop {
     if @try_search(rules) is some(found) { return found }
-    @widen(rules, 64)
+    @widen(rules, retry_ratio)
   }
 }
 
+// Returns none if the cut turns out to be too low.
 fn Searcher.try_search(edit self, rules: Rules) -> Result? {
   is_widest = @columns.cut == widest_cut(rules, Int.max_value())
-  tuning = Tuning { max_rows: if is_widest { Int.max_value() } else { @columns.count / 2 + 64 } }
+  tuning = Tuning { max_rows: if is_widest { Int.max_value() } else { row_limit(@columns) } }
   grid = Grid.new(rules, @columns)
   var search = match @paused.take() {
     some(earlier) => earlier.enlarged(grid)
-    none => Search.new(grid, (@columns.count / 256).clamp(1, max_shards))
+    none => Search.new(grid, shards_for(@columns))
   }
 
   outcome = search.run(grid, @budget, tuning)
   @row_count = search.row_count()
   if rules.policy is :first_fit and outcome is some(:failing(_, _)) { @paused = search }
   outcome
+}
+
+// With fewer than two columns to a row, it pays to start again at a higher cut. The spare rows keep
+// a small search from starting again for nothing.
+fn row_limit(columns: Columns) -> Int {
+  spare_rows = 64
+  columns.count / 2 + spare_rows
+}
+
+// Each shard has tables of its own to set up, so a small search gets few. It's the rows that are
+// shared out, but they aren't known yet, so this goes by the columns.
+fn shards_for(columns: Columns) -> Int {
+  columns_per_shard = 256  // That's 32 rows, at eight columns to a row.
+  (columns.count / columns_per_shard).clamp(1, max_shards)
 }
 
 // Raises the cut until there would be up to this many columns to a row. Their product stays about
