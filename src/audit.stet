@@ -3,9 +3,10 @@
 import ./closure
 import ./heap { Heap }
 import ./ideal_closure
+import ./input { Malformed }
 import ./plan
 import ./problem { Question, Region, move_text }
-import ./reader { Malformed, Reader }
+import ./reader { Reader }
 import ./report { Report }
 import ./state_set { StateSet }
 

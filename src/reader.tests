@@ -1,5 +1,7 @@
+import io
 import random
 import system { FakeDisk, FakeStdin }
+import ./input { Malformed }
 import ./pictures { random_heap }
 
 with Fs, Disk, FileInfo, FileControl = FakeDisk.new(), Stdin = FakeStdin.new([])
@@ -20,17 +22,17 @@ fn read_plainly(text: Str, region: Region) -> Reading {
 
 fn read_in_bulk(text: Str, region: Region, is_file: Bool, batch_bytes: Int) -> Reading {
   io.save("input", text)
-  var reader = Reader.open("input", batch_bytes)
-  if not is_file {
-    reader = Reader { input: io.reader("input"), file: none, batch_bytes }
+  var reader = if is_file {
+    Reader.open("input", batch_bytes)
+  } else {
+    Reader { input: Input.open("input", least_file_bytes: Int.max_value()), batch_bytes }
   }
 
-  if not is_file { reader.advance() }
   set = reader.read_states([1], region) catch Malformed { line_number, .. } {
     return :malformed(line_number)
   }
 
-  next_line = reader.line_number
+  next_line = reader.input.line_number
   states = reader.states_as_listed(set, region)
   expect set.listed_count == states.size and Set.of(set.list()) == Set.of(states)
   :states(states, next_line)
